@@ -1,0 +1,31 @@
+// The lines that a designer sends. README.md describes them.
+import time
+import ./grid
+import ./state { Draft }
+
+// A color takes seven bytes with its separator, and the rest is for the command and the date.
+pub const max_line_size = 7 * grid.max_side * grid.max_side + 256
+
+pub type Request = publish(Draft)
+pub type BadRequest = unknown_command | bad_date | bad_grid
+
+// Returns the token in a connection's first line.
+pub fn parse_hello(line: [u8]) -> Text? {
+  ["HELLO", token] = (try line.utf8()).words().list() else return none
+  token
+}
+
+pub fn parse(line: [u8]) -> Request {
+  text = line.utf8() else fail BadRequest.unknown_command
+  words = text.words().list()
+  match words {
+    ["DRAFT", ..] => :publish(parse_draft(words[1..]))
+    else => fail BadRequest.unknown_command
+  }
+}
+
+fn parse_draft(words: [Str]) -> Draft {
+  due = time.Date.parse(words.first() else "") else fail BadRequest.bad_date
+  artwork = grid.parse(words[1..]) else fail BadRequest.bad_grid
+  Draft { due, artwork }
+}
