@@ -1,0 +1,59 @@
+// Measures where a cover is light and where it's dark, whatever its colors are.
+//
+// The grid is stretched over a fixed set of zones, and each zone is compared with the cover's
+// average. So a paler or a darker version of a design has the same layout.
+import arrays
+import ./grid { Color, Grid }
+
+// The zones are square on a cover of the usual shape.
+const columns = 6
+const rows = 9
+pub const size = columns * rows
+
+// The zones' sizes add up to at most this, so two layouts differ by at most twice as much.
+const whole = 5_000
+
+// A cover whose zones are closer than this to its average lightness has a layout that fades toward
+// none at all. Otherwise the grain of a plain cover would count as much as a bold shape.
+const faint_contrast = 8_000
+
+// How much lighter each zone is than the cover as a whole, row by row. A dark zone is negative.
+pub type Layout = [i16; size]
+
+pub fn measure(artwork: Grid) -> Layout {
+  totals = zone_totals(artwork)
+  grand_total = totals.sum()
+
+  // To stay exact, these aren't divided by `scale`, which cancels out.
+  scale = size * artwork.width * artwork.height
+  offsets = arrays.map(totals, total => size * total - grand_total)
+  contrast = max(offsets.sum(offset => offset.abs()), size * faint_contrast * scale)
+  arrays.map(offsets, offset => i16(offset * whole / contrast))
+}
+
+// Returns each zone's average lightness, times the number of cells in the grid.
+fn zone_totals(artwork: Grid) -> [Int; size] {
+  var totals: [Int; size] = [0; size]
+  for at, color in artwork.colors {
+    for row in 0..rows {
+      down = overlap(at / artwork.width, artwork.height, row, rows)
+      if down == 0 { continue }
+      for column in 0..columns {
+        across = overlap(at % artwork.width, artwork.width, column, columns)
+        totals[row * columns + column] += across * down * lightness(color)
+      }
+    }
+  }
+
+  totals
+}
+
+// Returns how much of a side a cell and a zone share, where the side is `cells * zones` long.
+fn overlap(cell: Int, cells: Int, zone: Int, zones: Int) -> Int {
+  max(min((cell + 1) * zones, (zone + 1) * cells) - max(cell * zones, zone * cells), 0)
+}
+
+// This is Rec. 601 luma, from 0 for black to 255,000 for white.
+fn lightness(color: Color) -> Int {
+  299 * Int(color.red) + 587 * Int(color.green) + 114 * Int(color.blue)
+}
