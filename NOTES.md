@@ -2,7 +2,7 @@
 
 ## Open questions
 - **Does a designer work on several books at once?** The spec says that "the latest draft" is the subscription, so each designer has one draft, and a new one replaces it. Someone with two books needs two names.
-- **How alike is alike, and how near is near?** The spec gives no numbers. We chose a distance of at most 500 out of 2,000, and at most 90 days, by looking at made-up covers. They should be tried on a real season. If they or the measures change while drafts are saved, no notice is sent for the pairs that this joins or parts.
+- **How alike is alike, and how near is near?** The spec gives no numbers. We chose a distance of at most 5,000 out of 20,000, and at most 90 days, by looking at made-up covers. They should be tried on a real season. If they or the measures change while drafts are saved, no notice is sent for the pairs that this joins or parts.
 - **Is it news when a standing resemblance changes its qualities,** say from palette to layout? We take the spec at its word, and send nothing.
 - **Should drafts outlive a connection or a restart, and who may publish?** The spec is silent. Drafts and notices are saved, since a designer who is away still has to be warned, and designers sign in, so that nobody can replace another's draft.
 

@@ -1,0 +1,67 @@
+import ./samples { grid_of, Sketch }
+
+const september = time.Date { year: 2027, month: 9, day: 14 }
+
+fn cover_of(designer: Str, text: Str) -> Cover { measure(designer, september, grid_of(text)) }
+
+// Returns the qualities that match, or none if the covers aren't lookalikes.
+fn verdict(first: Str, second: Str) -> List<Quality>? {
+  (a, b) = (cover_of("ann", first), cover_of("bo", second))
+  if resembles(a, b) { likeness(a, b).qualities } else { none }
+}
+
+const moon = "102040,f0e0c0 102040,102040 102040,102040"
+
+test "a retouched copy matches in both qualities" {
+  expect verdict(moon, "142444,f8e8c0 102040,102040 0c1c3c,102040") == [:palette, :layout]
+}
+
+test "a copy with half of its light moved matches only in palette" {
+  expect verdict(
+    "ffffff,000000 ffffff,000000 000000,000000",
+    "ffffff,ffffff 000000,000000 000000,000000",
+  ) == [:palette]
+}
+
+test "a copy with its light recolored matches only in layout" {
+  expect verdict("ffffff 000000 000000", "ffff00 000000 000000") == [:layout]
+}
+
+test "one quality isn't enough if the other is far off" {
+  expect verdict(moon, "102040,102040 102040,102040 f0e0c0,102040") is none
+  expect verdict(moon, "c02000,ffff00 c02000,c02000 c02000,c02000") is none
+}
+
+test "lookalikes are due within 90 days of each other" {
+  days = each(-700_000, -91, -90, 0, 90, 91, 2_000_000)
+  ann = cover_of("ann", moon)
+  bo = Cover { ..ann, designer: "bo", due: september.plus_days(days) else panic("it's a date") }
+  expect resembles(ann, bo) == (-90 <= days <= 90)
+}
+
+test "lookalikes are within 5,000 of each other, and a quality matches within 2,500" {
+  ann = cover_of("ann", "000000")
+  var bo = cover_of("bo", "000000")
+  bo.palette[1] = 2_500
+  bo.layout[0] = -2_500
+  expect resembles(ann, bo) and likeness(ann, bo).qualities == [:palette, :layout]
+
+  bo.palette[1] = 2_501
+  expect not resembles(ann, bo)
+
+  bo.layout[0] = -2_499
+  expect resembles(ann, bo) and likeness(ann, bo).qualities == [:layout]
+}
+
+test "nobody resembles themselves" {
+  expect not resembles(cover_of("ann", moon), cover_of("ann", moon))
+}
+
+test "a distance is the same in both directions, and at most 20,000" (
+  first: Sketch,
+  second: Sketch,
+) {
+  (a, b) = (measure("ann", september, first.grid()), measure("bo", september, second.grid()))
+  expect distance(a, b) == distance(b, a)
+  expect 0 <= distance(a, b) <= 20_000
+}
