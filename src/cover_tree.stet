@@ -1,0 +1,64 @@
+// A vantage-point tree, which finds a cover's lookalikes without comparing it with every other.
+//
+// A tree never changes. An edit returns a new one, which shares all but one path with the old.
+import ./cover { Cover, days_apart, distance, max_days_apart, max_distance, resembles }
+
+const leaf_size = 8
+
+pub type Tree = leaf(List<Cover>) | fork(Frozen<Fork>)
+
+// The covers within `radius` of the vantage are near, and those beyond it are far. One that's at
+// exactly that separation may be on either side, so that even identical covers can be split evenly.
+// The vantage is only a landmark, and stays when its own cover is removed.
+type Fork { vantage: Cover, radius: Int, near: Tree, far: Tree, size: Int }
+
+// This is the tree's metric. It weighs looks and dates so that the limit on each comes to `reach`,
+// which lets one search rule out covers by either.
+fn separation(a: Cover, b: Cover) -> Int {
+  max(distance(a, b) * max_days_apart, days_apart(a, b) * max_distance)
+}
+
+const reach = max_distance * max_days_apart
+
+pub fn Tree.size(self) -> Int {
+  match self {
+    :leaf(covers) => covers.size
+    :fork(fork) => fork.size
+  }
+}
+
+// Returns a balanced tree of these covers.
+pub fn build(take covers: List<Cover>) -> Tree {
+  if covers.size <= leaf_size { return :leaf(covers) }
+
+  // An outlier makes a good vantage, since the others are spread out as seen from it.
+  vantage = covers.max_by(each => separation(covers[0], each)) else panic("there are covers")
+  ranked = covers.sorted_by(each => separation(vantage, each))
+  middle = ranked.size / 2
+  radius = separation(vantage, ranked[middle])
+  join(vantage, radius, build(copy ranked[..middle]), build(copy ranked[middle..]))
+}
+
+fn join(vantage: Cover, radius: Int, near: Tree, far: Tree) -> Tree {
+  :fork(Frozen.of(Fork { vantage, radius, near, far, size: near.size() + far.size() }))
+}
+
+// Returns the covers that resemble `own`.
+pub fn Tree.lookalikes(self, own: Cover) -> List<Cover> {
+  var found = List<Cover>()
+  @search(own, edit found)
+  found
+}
+
+fn Tree.search(self, own: Cover, edit found: List<Cover>) {
+  match self {
+    :leaf(covers) => found.append(covers.filter(other => resembles(own, other)))
+    :fork(fork) => {
+      // By the triangle inequality, a lookalike's separation from the vantage is within `reach` of
+      // this one.
+      from_vantage = separation(fork.vantage, own)
+      if from_vantage - reach <= fork.radius { fork.near.search(own, edit found) }
+      if from_vantage + reach >= fork.radius { fork.far.search(own, edit found) }
+    }
+  }
+}
