@@ -62,3 +62,50 @@ fn Tree.search(self, own: Cover, edit found: List<Cover>) {
     }
   }
 }
+
+// Returns the tree with one more cover.
+pub fn Tree.adding(self, added: Cover) -> Tree {
+  match self {
+    :leaf(covers) => build(covers + [added])
+    :fork(fork) => {
+      var near = fork.near, far = fork.far
+      from_vantage = separation(fork.vantage, added)
+      if from_vantage < fork.radius or (from_vantage == fork.radius and near.size() < far.size()) {
+        near = near.adding(added)
+      } else {
+        far = far.adding(added)
+      }
+
+      rebalanced(join(fork.vantage, fork.radius, near, far))
+    }
+  }
+}
+
+// Returns the tree without a cover.
+pub fn Tree.removing(self, removed: Cover) -> Tree {
+  match self {
+    :leaf(covers) => :leaf(covers.filter(each => each != removed))
+    :fork(fork) => {
+      var near = fork.near, far = fork.far
+      from_vantage = separation(fork.vantage, removed)
+      if from_vantage <= fork.radius { near = near.removing(removed) }
+      if from_vantage >= fork.radius { far = far.removing(removed) }
+      rebalanced(join(fork.vantage, fork.radius, near, far))
+    }
+  }
+}
+
+// Rebuilds a fork that's lopsided, or small enough for a leaf. It takes edits in proportion to a
+// fork's size to make it lopsided again, so the cost is spread over them.
+fn rebalanced(tree: Tree) -> Tree {
+  :fork(fork) = tree else return tree
+  larger = max(fork.near.size(), fork.far.size())
+  if fork.size > leaf_size and 4 * larger <= 3 * fork.size { tree } else { build(tree.covers()) }
+}
+
+fn Tree.covers(self) -> List<Cover> {
+  match self {
+    :leaf(covers) => covers
+    :fork(fork) => fork.near.covers() + fork.far.covers()
+  }
+}

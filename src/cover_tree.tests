@@ -48,3 +48,43 @@ test "over ten years of books, a search skips most of the covers" {
   tree = build(covers)
   expect covers.all(own => comparisons(tree, own) < 300)
 }
+
+fn depth(tree: Tree) -> Int {
+  if tree is :fork(fork) { 1 + max(depth(fork.near), depth(fork.far)) } else { 0 }
+}
+
+test "the search stays exact as covers come, change and go" {
+  var rng = random.new(each(1, 2, 3)), tree = build([]), latest = Map<Int, Cover>()
+  for step in 0..1_200 {
+    designer = rng.below(120)
+    if latest.swap_remove(designer) is some(earlier) { tree = tree.removing(earlier) }
+
+    // The tree grows for the first half, and then drains.
+    own = lattice_cover(edit rng, designer)
+    if step < 600 or rng.below(30) == 0 {
+      latest[designer] = own
+      tree = tree.adding(own)
+    }
+
+    expect tree.size() == latest.size
+    expect_exact_search(tree, latest.values(), own)
+  }
+}
+
+test "covers that are identical, or come in order of date, leave the tree shallow" {
+  days_between = each(0, 1)
+  var rng = random.new(3), tree = build([])
+  first = lattice_cover(edit rng, 0)
+  covers = List.filled_by(2_000, i => Cover {
+    ..first,
+    designer: "{i}",
+    due: time.Date.from_day_number(21_000 + i * days_between),
+  })
+
+  for each in covers { tree = tree.adding(each) }
+  expect depth(tree) <= 20  // This is the most that 2,000 covers allow, at three quarters a level.
+
+  for each in covers[..1_990] { tree = tree.removing(each) }
+  expect depth(tree) == 1
+  expect designers(tree.covers()) == designers(covers[1_990..])
+}
