@@ -39,8 +39,9 @@ pub fn build(take covers: List<Cover>) -> Tree {
   join(vantage, radius, build(copy ranked[..middle]), build(copy ranked[middle..]))
 }
 
-fn join(vantage: Cover, radius: Int, near: Tree, far: Tree) -> Tree {
-  :fork(Frozen.of(Fork { vantage, radius, near, far, size: near.size() + far.size() }))
+fn join(vantage: Cover, radius: Int, take near: Tree, take far: Tree) -> Tree {
+  size = near.size() + far.size()
+  :fork(Frozen.of(Fork { vantage, radius, near, far, size }))
 }
 
 // Returns the covers that resemble `own`.
@@ -66,16 +67,13 @@ fn Tree.search(self, own: Cover, edit found: List<Cover>) {
 // Returns the tree with one more cover.
 pub fn Tree.adding(self, added: Cover) -> Tree {
   match self {
-    :leaf(covers) => build(covers + [added])
+    :leaf(covers) => build((copy covers) + [added])
     :fork(fork) => {
-      var near = fork.near, far = fork.far
       from_vantage = separation(fork.vantage, added)
-      if from_vantage < fork.radius or (from_vantage == fork.radius and near.size() < far.size()) {
-        near = near.adding(added)
-      } else {
-        far = far.adding(added)
-      }
-
+      is_near = from_vantage < fork.radius
+        or (from_vantage == fork.radius and fork.near.size() < fork.far.size())
+      near = if is_near { fork.near.adding(added) } else { fork.near }
+      far = if is_near { fork.far } else { fork.far.adding(added) }
       rebalanced(join(fork.vantage, fork.radius, near, far))
     }
   }
@@ -86,10 +84,9 @@ pub fn Tree.removing(self, removed: Cover) -> Tree {
   match self {
     :leaf(covers) => :leaf(covers.filter(each => each != removed))
     :fork(fork) => {
-      var near = fork.near, far = fork.far
       from_vantage = separation(fork.vantage, removed)
-      if from_vantage <= fork.radius { near = near.removing(removed) }
-      if from_vantage >= fork.radius { far = far.removing(removed) }
+      near = if from_vantage <= fork.radius { fork.near.removing(removed) } else { fork.near }
+      far = if from_vantage >= fork.radius { fork.far.removing(removed) } else { fork.far }
       rebalanced(join(fork.vantage, fork.radius, near, far))
     }
   }

@@ -8,6 +8,7 @@ import system
 import tasks
 import server/config
 import server/listener
+import server/rules
 import server/saved_state
 import ./state { database }
 import ./talk
@@ -35,6 +36,11 @@ fn main() {
   options = cli.read<Options>("lookalike")
   tokens = config.tokens_from_file(options.designers.path())
   with saved_state.Store = database.open_in(options.data.path()) {
+    // A full disk refuses even this change, but designers can still read.
+    database.change(rules.no_caller(), (state, _) => state.keep_index()) catch e {
+      Log.line("searches will be slow until a draft is saved: {e}")
+    }
+
     database.upkeep().run(() => run_listener(options.listen, tokens))
   }
 }

@@ -1,5 +1,5 @@
 // These tests run the real main on a simulated network, disk and clock.
-import server/scenarios { checkpoint, send_sigterm, set_disk_fault, write_bytes }
+import server/scenarios { checkpoint, power_loss, send_sigterm, set_disk_fault, start, write_bytes }
 
 with scenarios
 
@@ -33,6 +33,12 @@ fn expect_closed(connection: Str, text: Str, reason: Str) {
 }
 
 const moon = "102040,f0e0c0 102040,102040 102040,102040"
+const retouched_moon = "142444,f8e8c0 102040,102040 0c1c3c,102040"
+const sunrise = "c02000,c02000 c02000,c02000 ffd040,ffd040"
+
+fn publish(designer: Str, artwork: Str, due: Str = "2027-09-14") -> Text {
+  send(designer, "DRAFT {due} {artwork}")
+}
 
 test "only a designer with a token may publish" {
   with_server(() => {
@@ -57,11 +63,16 @@ test "a bad draft is refused, and a line that isn't a command closes the connect
   })
 }
 
-test "a draft that can't be saved isn't confirmed" {
+test "a draft that can't be saved isn't confirmed, and resembles nothing" {
   with_server(() => {
     sign_in("ann")
     set_disk_fault(:full)
     expect_closed("ann", "DRAFT 2027-09-14 {moon}\n", "down")
+
+    set_disk_fault(:ok)
+    sign_in("bo")
+    expect publish("bo", moon) == "OK\n"
+    expect send("bo", "LIST") == "OK 0\n"
   })
 }
 
@@ -72,5 +83,37 @@ test "a shutdown doesn't wait for an idle designer" {
     send_sigterm()
     expect since.exit_codes() == [0]
     expect checkpoint().at - since.at < 1000
+  })
+}
+
+test "LIST gives the lookalikes of the latest draft, closest first" {
+  with_server(() => {
+    for designer in ["ann", "bo", "cy"] { sign_in(designer) }
+    _ = publish("bo", retouched_moon, due: "2027-10-05")
+    _ = publish("cy", moon)
+    expect send("ann", "LIST") == "OK 0\n"
+
+    _ = publish("ann", moon)
+    expect send("ann", "LIST")
+      == "OK 2\ncy 2027-09-14 palette,layout 0\nbo 2027-10-05 palette,layout 311\n"
+
+    _ = publish("cy", sunrise)
+    _ = send("bo", "WITHDRAW")
+    expect send("ann", "LIST").ends_with("OK 0\n")
+  })
+}
+
+test "confirmed drafts survive a power failure, even if the disk is then full" {
+  with_server(() => {
+    for designer in ["ann", "bo"] {
+      sign_in(designer)
+      _ = publish(designer, moon)
+    }
+
+    power_loss()
+    set_disk_fault(each(:ok, :full))
+    start([])
+    _ = send("later", "HELLO {token_of("ann")}")
+    expect send("later", "LIST") == "OK 1\nbo 2027-09-14 palette,layout 0\n"
   })
 }

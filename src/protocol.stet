@@ -1,12 +1,13 @@
-// The lines that a designer sends. README.md describes them.
+// The lines that a designer sends and receives. README.md describes them.
 import time
+import ./cover { Likeness }
 import ./grid
 import ./state { Draft }
 
 // A color takes seven bytes with its separator, and the rest is for the command and the date.
 pub const max_line_size = 7 * grid.max_side * grid.max_side + 256
 
-pub type Request = publish(Draft)
+pub type Request = publish(Draft) | withdraw | list
 pub type BadRequest = unknown_command | bad_date | bad_grid
 
 // Returns the token in a connection's first line.
@@ -20,6 +21,8 @@ pub fn parse(line: [u8]) -> Request {
   words = text.words().list()
   match words {
     ["DRAFT", ..] => :publish(parse_draft(words[1..]))
+    ["WITHDRAW"] => :withdraw
+    ["LIST"] => :list
     else => fail BadRequest.unknown_command
   }
 }
@@ -28,4 +31,15 @@ fn parse_draft(words: [Str]) -> Draft {
   due = time.Date.parse(words.first() else "") else fail BadRequest.bad_date
   artwork = grid.parse(words[1..]) else fail BadRequest.bad_grid
   Draft { due, artwork }
+}
+
+pub fn listing(likenesses: [Likeness]) -> Text {
+  var reply = "OK {likenesses.size}\n"
+  for likeness in likenesses { reply.add("{describe(likeness)}\n") }
+  reply
+}
+
+fn describe(likeness: Likeness) -> Text {
+  qualities = likeness.qualities.map(quality => quality.name).join(",")
+  "{likeness.designer} {likeness.due} {qualities} {likeness.distance}"
 }

@@ -2,15 +2,22 @@
 import time
 import server/saved_state
 import server/store
+import ./cover { Cover, Likeness }
+import ./cover_tree { Tree }
 import ./grid { Grid }
 
 pub const max_drafts = 2_000
+const only_row = 0
 
 pub data Draft { due: time.Date, artwork: Grid }
 pub type Refusal = too_many_drafts
 
 pub type State {
   drafts: store.Table<Text, Draft> = store.Table(max_rows: max_drafts),  // by designer
+
+  // The one row here has the cover of each draft. It isn't saved, but as a table it's rolled back
+  // along with the drafts if a change fails.
+  index: store.Table<Int, Tree, store.Unsaved> = store.Table(),
 }
 
 pub State is store.Tables
@@ -18,11 +25,51 @@ pub State is store.Tables
 pub const database = saved_state.Database<State>.new()
 
 pub State is saved_state.Stored {
-  fn rules(_before: State, _after: State, edit _tx: saved_state.Tx) {}
+  // This runs after every change, and nothing is saved if a rule is broken.
+  fn rules(_before: State, after: State, edit tx: saved_state.Tx) {
+    tx.guard_rule(
+      "the index has as many covers as there are drafts",
+      after.tree().size() == after.drafts.size(),
+    )
+  }
+}
+
+fn State.tree(self) -> Tree {
+  if @index.get(only_row) is some(tree) { return tree }
+  cover_tree.build(@drafts.all().keys().filter_map(designer => @cover_of(designer)))
+}
+
+// After a start, each read builds a tree of its own until this call or a revision has kept one.
+pub fn State.keep_index(edit self) { @index.put(only_row, @tree()) }
+
+fn State.cover_of(self, designer: Str) -> Cover? {
+  draft = try @drafts.get(designer)
+  cover.measure(designer, draft.due, draft.artwork)
+}
+
+// Returns the covers that resemble the designer's, closest first.
+pub fn State.likenesses(self, designer: Str) -> List<Likeness> {
+  own = @cover_of(designer) else return []
+  found = @tree().lookalikes(own).map(other => cover.likeness(own, other))
+  found.sorted_by(likeness => (likeness.distance, likeness.designer[..]))
 }
 
 // Makes this the designer's latest draft.
 pub fn State.publish(edit self, designer: Str, draft: Draft) {
   if @drafts.size() >= max_drafts and not @drafts.has(designer) { fail Refusal.too_many_drafts }
-  @drafts.put(designer, draft)
+  @revise(designer, draft)
+}
+
+// Removes the designer's draft, if they have one.
+pub fn State.withdraw(edit self, designer: Str) { @revise(designer, none) }
+
+fn State.revise(edit self, designer: Str, draft: Draft?) {
+  var tree = @tree()
+  before = @cover_of(designer)
+  if draft is some(latest) { @drafts.put(designer, latest) } else { @drafts.remove(designer) }
+  after = @cover_of(designer)
+
+  if before is some(own) { tree = tree.removing(own) }
+  if after is some(own) { tree = tree.adding(own) }
+  @index.put(only_row, tree)
 }

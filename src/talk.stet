@@ -63,6 +63,8 @@ fn respond(designer: Str, request: Request) -> Text {
   match request {
     :publish(draft) =>
       database.change(rules.no_caller(), (state, _) => state.publish(designer, draft))
+    :withdraw => database.change(rules.no_caller(), (state, _) => state.withdraw(designer))
+    :list => return protocol.listing(database.state().likenesses(designer))
   }
 
   "OK\n"
