@@ -72,8 +72,8 @@ pub fn Tree.adding(self, added: Cover) -> Tree {
       from_vantage = separation(fork.vantage, added)
       is_near = from_vantage < fork.radius
         or (from_vantage == fork.radius and fork.near.size() < fork.far.size())
-      near = if is_near { fork.near.adding(added) } else { fork.near }
-      far = if is_near { fork.far } else { fork.far.adding(added) }
+      near = if is_near { fork.near.adding(added) } else { copy fork.near }
+      far = if is_near { copy fork.far } else { fork.far.adding(added) }
       rebalanced(join(fork.vantage, fork.radius, near, far))
     }
   }
@@ -85,8 +85,8 @@ pub fn Tree.removing(self, removed: Cover) -> Tree {
     :leaf(covers) => :leaf(covers.filter(each => each != removed))
     :fork(fork) => {
       from_vantage = separation(fork.vantage, removed)
-      near = if from_vantage <= fork.radius { fork.near.removing(removed) } else { fork.near }
-      far = if from_vantage >= fork.radius { fork.far.removing(removed) } else { fork.far }
+      near = if from_vantage <= fork.radius { fork.near.removing(removed) } else { copy fork.near }
+      far = if from_vantage >= fork.radius { fork.far.removing(removed) } else { copy fork.far }
       rebalanced(join(fork.vantage, fork.radius, near, far))
     }
   }
