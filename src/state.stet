@@ -5,6 +5,8 @@ import server/store
 import ./cover { Cover, Likeness }
 import ./cover_tree { Tree }
 import ./grid { Grid }
+import ./inboxes { Inboxes }
+import ./revision
 
 pub const max_drafts = 2_000
 const only_row = 0
@@ -13,6 +15,7 @@ pub data Draft { due: time.Date, artwork: Grid }
 pub type Refusal = too_many_drafts
 
 pub type State {
+  pub inboxes: Inboxes = Inboxes.new(),
   drafts: store.Table<Text, Draft> = store.Table(max_rows: max_drafts),  // by designer
 
   // The one row here has the cover of each draft. It isn't saved, but as a table it's rolled back
@@ -63,11 +66,14 @@ pub fn State.publish(edit self, designer: Str, draft: Draft) {
 // Removes the designer's draft, if they have one.
 pub fn State.withdraw(edit self, designer: Str) { @revise(designer, none) }
 
+// The draft and its notices are saved in one change, so a crash can't keep one without the other.
 fn State.revise(edit self, designer: Str, draft: Draft?) {
   var tree = @tree()
   before = @cover_of(designer)
   if draft is some(latest) { @drafts.put(designer, latest) } else { @drafts.remove(designer) }
   after = @cover_of(designer)
+
+  for notice in revision.notices(tree, before, after) { @inboxes.deliver(notice) }
 
   if before is some(own) { tree = tree.removing(own) }
   if after is some(own) { tree = tree.adding(own) }
