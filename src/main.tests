@@ -1,5 +1,7 @@
 // These tests run the real main on a simulated network, disk and clock.
-import server/scenarios { checkpoint, power_loss, send_sigterm, set_disk_fault, start, write_bytes }
+import server/scenarios {
+  checkpoint, close, power_loss, send_sigterm, set_disk_fault, start, wait, write_bytes,
+}
 
 with scenarios
 
@@ -18,6 +20,14 @@ fn with_server(scenario: fn()) {
 // Sends a line on the named connection, which stays open, and returns what arrives.
 fn send(connection: Str, line: Str) -> Text {
   write_bytes(connection, "{line}\n", 10s).bytes().utf8_lossy()
+}
+
+fn receive(connection: Str) -> Text { write_bytes(connection, "", 1s).bytes().utf8_lossy() }
+
+// Signs in on a new connection, and returns the notices that were waiting.
+fn come_back(designer: Str, connection: Str) -> Text {
+  reply = send(connection, "HELLO {token_of(designer)}")
+  reply.strip_prefix("OK {designer}\n") else panic("the sign-in failed: {reply}")
 }
 
 // Signs in on a connection that has the designer's name.
@@ -99,7 +109,8 @@ test "LIST gives the lookalikes of the latest draft, closest first" {
 
     _ = publish("cy", sunrise)
     _ = send("bo", "WITHDRAW")
-    expect send("ann", "LIST").ends_with("OK 0\n")
+    expect receive("ann") == "APART 3 cy looks\nAPART 4 bo withdrawn\n"
+    expect send("ann", "LIST") == "OK 0\n"
   })
 }
 
@@ -115,5 +126,61 @@ test "confirmed drafts survive a power failure, even if the disk is then full" {
     start([])
     _ = send("later", "HELLO {token_of("ann")}")
     expect send("later", "LIST") == "OK 1\nbo 2027-09-14 palette,layout 0\n"
+  })
+}
+
+test "both designers hear when their covers meet, only once, and again when they part" {
+  with_server(() => {
+    for designer in ["ann", "bo", "cy"] { sign_in(designer) }
+    expect publish("cy", moon, due: "2028-09-14") == "OK\n"
+    expect publish("ann", moon) == "OK\n"
+    wait(2h)
+
+    expect publish("bo", retouched_moon, due: "2027-10-05")
+      == "OK\nALIKE 1 ann 2027-09-14 palette,layout 311\n"
+    expect receive("ann") == "ALIKE 1 bo 2027-10-05 palette,layout 311\n"
+
+    expect publish("bo", moon) == "OK\n"
+    expect publish("ann", retouched_moon) == "OK\n"
+
+    expect publish("ann", sunrise) == "OK\nAPART 2 bo looks\n"
+    expect receive("bo") == "APART 2 ann looks\n"
+    expect receive("cy") == ""
+  })
+}
+
+test "notices wait for a designer who is away, until they say that they've seen them" {
+  with_server(() => {
+    for designer in ["ann", "bo"] { sign_in(designer) }
+    _ = publish("ann", moon)
+    close("ann")
+    _ = publish("bo", moon)
+    _ = publish("bo", moon, due: "2028-01-01")
+
+    expect come_back("ann", "monday")
+      == "ALIKE 1 bo 2027-09-14 palette,layout 0\nAPART 2 bo dates\n"
+    expect send("monday", "SEEN 1") == "OK\n"
+    expect come_back("ann", "tuesday") == "APART 2 bo dates\n"
+    expect send("tuesday", "SEEN 3") == "ERR no_such_notice\n"
+    for number in ["", "-1", "x", "1 2", "9223372036854775808"] {
+      expect send("tuesday", "SEEN {number}") == "ERR bad_number\n"
+    }
+
+    expect send("tuesday", "SEEN 2") == "OK\n"
+    expect come_back("ann", "wednesday") == ""
+  })
+}
+
+test "each of a designer's connections hears, even one that's partway through a line" {
+  with_server(() => {
+    for designer in ["ann", "bo"] { sign_in(designer) }
+    _ = publish("ann", moon)
+    expect write_bytes("tablet", "HELLO {token_of("ann")}\nLI", 1s).bytes() == "OK ann\n"
+    _ = publish("bo", moon)
+    for connection in ["ann", "tablet"] {
+      expect receive(connection) == "ALIKE 1 bo 2027-09-14 palette,layout 0\n"
+    }
+
+    expect send("tablet", "ST") == "OK 1\nbo 2027-09-14 palette,layout 0\n"
   })
 }

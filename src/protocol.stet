@@ -2,13 +2,14 @@
 import time
 import ./cover { Likeness }
 import ./grid
+import ./inboxes { Backlog }
 import ./state { Draft }
 
 // A color takes seven bytes with its separator, and the rest is for the command and the date.
 pub const max_line_size = 7 * grid.max_side * grid.max_side + 256
 
-pub type Request = publish(Draft) | withdraw | list
-pub type BadRequest = unknown_command | bad_date | bad_grid
+pub type Request = publish(Draft) | withdraw | list | seen(Int)
+pub type BadRequest = unknown_command | bad_date | bad_grid | bad_number
 
 // Returns the token in a connection's first line.
 pub fn parse_hello(line: [u8]) -> Text? {
@@ -23,6 +24,7 @@ pub fn parse(line: [u8]) -> Request {
     ["DRAFT", ..] => :publish(parse_draft(words[1..]))
     ["WITHDRAW"] => :withdraw
     ["LIST"] => :list
+    ["SEEN", ..] => :seen(parse_number(words[1..]) else fail BadRequest.bad_number)
     else => fail BadRequest.unknown_command
   }
 }
@@ -31,6 +33,24 @@ fn parse_draft(words: [Str]) -> Draft {
   due = time.Date.parse(words.first() else "") else fail BadRequest.bad_date
   artwork = grid.parse(words[1..]) else fail BadRequest.bad_grid
   Draft { due, artwork }
+}
+
+fn parse_number(words: [Str]) -> Int? {
+  [word] = words else return none
+  Int.of(try word.parse_digits(10))
+}
+
+pub fn notice_lines(backlog: Backlog) -> Text {
+  var lines = ""
+  if backlog.missed > 0 { lines.add("MISSED {backlog.missed}\n") }
+  for (number, news) in backlog.notices {
+    match news {
+      :alike(likeness) => lines.add("ALIKE {number} {describe(likeness)}\n")
+      :apart(designer, reason) => lines.add("APART {number} {designer} {reason.name}\n")
+    }
+  }
+
+  lines
 }
 
 pub fn listing(likenesses: [Likeness]) -> Text {

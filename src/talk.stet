@@ -1,10 +1,11 @@
-// Handles one connection. A change gets its reply only once it's safely on disk.
+// Handles one connection. A reply or a notice is sent only once its change is safely on disk.
 import error
 import net
 import server/auth_throttle
 import server/config
 import server/listener
 import server/rules
+import ./inboxes { NoSuchNotice }
 import ./protocol { BadRequest, Request }
 import ./state { database, Refusal }
 
@@ -19,15 +20,21 @@ pub const options: listener.Options = listener.Options {
 
 pub fn handle_connection(edit connection: listener.Connection, tokens: config.Tokens) {
   designer = sign_in(edit connection, tokens) else return
+  connection.idle_timeout = forever  // A designer may only listen. TCP keepalive drops a dead one.
+  var sent = 0
   loop {
-    connection.mark_idle()  // A shutdown doesn't wait for a connection that is between requests.
-    line = connection.read_line(protocol.max_line_size)
+    backlog = database.state().inboxes.backlog(designer, sent)
+    connection.send(protocol.notice_lines(backlog))
+    sent = backlog.latest
+
+    line = read_request(edit connection, designer, sent) else continue
     reply = respond(designer, protocol.parse(line)) catch e {
       match e {
         // The client may be speaking another protocol, so its later lines mustn't run as commands.
         BadRequest(:unknown_command) => return connection.send("ERR unknown_command\n")
         BadRequest(reason) => "ERR {reason.name}\n"
         Refusal(reason) => "ERR {reason.name}\n"
+        NoSuchNotice(_) => "ERR no_such_notice\n"
         error.Error(failure) => {
           Log.line("can't save a change: {failure}")
           return connection.send("ERR down\n")
@@ -59,11 +66,23 @@ fn sign_in(edit connection: listener.Connection, tokens: config.Tokens) -> Text?
   none
 }
 
+// Waits for the next line, or returns none once the designer has a notice after the number `sent`.
+fn read_request(edit connection: listener.Connection, designer: Str, sent: Int) -> List<u8>? {
+  news = database.watch(state => state.inboxes.latest(designer) > sent) catch _ {
+    fail listener.EndReason.aborted
+  }
+
+  connection.mark_idle()  // A shutdown doesn't wait for a connection that is between requests.
+  connection.read_line_or(protocol.max_line_size, news.key, () => news.is_due())
+}
+
 fn respond(designer: Str, request: Request) -> Text {
   match request {
     :publish(draft) =>
       database.change(rules.no_caller(), (state, _) => state.publish(designer, draft))
     :withdraw => database.change(rules.no_caller(), (state, _) => state.withdraw(designer))
+    :seen(number) =>
+      database.change(rules.no_caller(), (state, _) => state.inboxes.mark_seen(designer, number))
     :list => return protocol.listing(database.state().likenesses(designer))
   }
 
