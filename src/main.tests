@@ -1,4 +1,5 @@
 // These tests run the real main on a simulated network, disk and clock.
+import tasks
 import server/scenarios {
   checkpoint, close, power_loss, send_sigterm, set_disk_fault, start, wait, write_bytes,
 }
@@ -182,5 +183,58 @@ test "each of a designer's connections hears, even one that's partway through a 
     }
 
     expect send("tablet", "ST") == "OK 1\nbo 2027-09-14 palette,layout 0\n"
+  })
+}
+
+// With `only: []` there are no faults, and just the order of the server's tasks changes.
+test "designers who publish at once each hear of the others once" {
+  with_server(() => {
+    designers = ["ann", "bo", "cy"]
+    for designer in designers { sign_in(designer) }
+    replies = simulate(only: [], () => tasks.map(designers, designer => publish(designer, moon)))
+    for i, designer in designers {
+      lines = (replies[i] + receive(designer)).lines()
+        .map(line => line.words().list().first_items(3).join(" "))
+      others = designers.filter(other => other != designer)
+      expect lines == ["OK", "ALIKE 1 {others[0]}", "ALIKE 2 {others[1]}"]
+        or lines == ["OK", "ALIKE 1 {others[1]}", "ALIKE 2 {others[0]}"]
+    }
+  })
+}
+
+// This runs many times, each with a different fault: a crash, a power loss, a full disk or a failed
+// sync, at each write in turn.
+test "whatever fails, a confirmed draft is kept, and sending it again announces it just once" {
+  with_server(() => {
+    for designer in ["ann", "bo"] { sign_in(designer) }
+    _ = publish("ann", moon)
+    reply = simulate(() => publish("bo", moon))
+
+    notice = "ALIKE 1 bo 2027-09-14 palette,layout 0\n"
+    waiting = come_back("ann", "ann again")
+    listing = send("ann again", "LIST")
+    was_saved = waiting == notice and listing == "OK 1\nbo 2027-09-14 palette,layout 0\n"
+    was_dropped = waiting == "" and listing == "OK 0\n"
+    expect was_saved or (was_dropped and not reply.contains("OK"))
+
+    heard = come_back("bo", "bo again") + publish("bo again", moon)
+    expect heard.replace("OK\n", "") == "ALIKE 1 ann 2027-09-14 palette,layout 0\n"
+    expect waiting + receive("ann again") == notice
+  })
+}
+
+test "a designer who stops reading holds nobody up, and is told what their full inbox dropped" {
+  with_server(() => {
+    for designer in ["ann", "bo"] { sign_in(designer) }
+    _ = publish("ann", "000000")
+    for _ in 0..21 {
+      reply = write_bytes("bo", "DRAFT 2027-09-14 000000\nWITHDRAW\n".repeat(50), 10s)
+      expect reply.bytes().utf8_lossy().count("OK\n") == 100
+    }
+
+    lines = come_back("ann", "ann again").lines().map(line => copy line)
+    expect lines.size == 2_001
+    expect lines[..2] == ["MISSED 100", "ALIKE 101 bo 2027-09-14 palette,layout 0"]
+    expect lines[2_000] == "APART 2100 bo withdrawn"
   })
 }

@@ -1,0 +1,95 @@
+import random
+import ./samples { grid_of }
+
+// Returns one of a few designs, in one of a few inks, so that drafts often meet and part.
+fn random_draft(edit rng: random.Rng) -> Draft {
+  ink = ["ffffff", "ffffc0", "ffff00"][rng.below(3)]
+  cells = List.filled_by(3, _ => if rng.below(2) == 0 { ink } else { "000000" })
+  Draft {
+    due: time.Date.from_day_number(21_000 + 45 * rng.below(5) + rng.below(2)),
+    artwork: grid_of("{ink},{cells[0]} {cells[1]},{cells[2]} 000000,000000"),
+  }
+}
+
+// The model compares every pair. It shares the measures with the broker, and nothing else.
+fn alike_pairs(latest: Map<Text, Cover>) -> Set<(Text, Text)> {
+  var pairs = Set<(Text, Text)>()
+  for reader, a in latest {
+    for other, b in latest {
+      var gap = 0
+      for i, share in a.palette { gap += (Int(share) - b.palette[i]).abs() }
+      for i, zone in a.layout { gap += (Int(zone) - b.layout[i]).abs() }
+      if reader != other and gap <= 5_000 and time.days_between(a.due, b.due).abs() <= 90 {
+        pairs.add((reader, other))
+      }
+    }
+  }
+
+  pairs
+}
+
+// Updates what the reader believes. Each notice has to tell them something new.
+fn read_inbox(edit state: State, reader: Str, edit believed: Set<(Text, Text)>) {
+  backlog = state.inboxes.backlog(reader, 0)
+  for (_, news) in backlog.notices {
+    match news {
+      :alike(likeness) => expect believed.add((reader, likeness.designer))
+      :apart(other, _) => expect believed.swap_remove((reader, other))
+    }
+  }
+
+  state.inboxes.mark_seen(reader, backlog.latest)
+}
+
+test "what designers have heard is what comparing every pair finds, and nothing is said twice" {
+  var rng = random.new(each(1, 2, 3)), state = State {}
+  var latest = Map<Text, Cover>(), believed = Set<(Text, Text)>()
+  designers = List.filled_by(30, i => "designer-{i}")
+  for step in 0..300 {
+    designer = designers[rng.below(designers.size)]
+    if rng.below(6) == 0 {
+      state.withdraw(designer)
+      latest.swap_remove(designer)
+    } else {
+      draft = random_draft(edit rng)
+      state.publish(designer, draft)
+      latest[designer] = cover.measure(designer, draft.due, draft.artwork)
+    }
+
+    if step % 100 == 99 { state.index.clear() }  // This is what a restart does.
+
+    for reader in designers { read_inbox(edit state, reader, edit believed) }
+    expect believed == alike_pairs(latest)
+    expect state.likenesses(designer).map(likeness => likeness.designer).sorted()
+      == designers.filter(other => believed.has((designer, other))).sorted()
+  }
+
+  expect believed.size > 10
+}
+
+fn plain_draft(day: Int) -> Draft {
+  Draft { due: time.Date.from_day_number(day), artwork: grid_of("000000") }
+}
+
+test "a full broker takes revisions, but no new designer until one withdraws" {
+  var state = State {}
+  for i in 0..max_drafts { state.publish("{i}", plain_draft(100 * i)) }
+  expect state.publish("late", plain_draft(0)) fails :too_many_drafts
+  state.publish("0", plain_draft(1))
+  state.withdraw("1")
+  state.publish("late", plain_draft(0))
+  expect state.likenesses("late").size == 1
+}
+
+test "an inbox has room for all that one revision can bring" {
+  expect inboxes.max_unseen >= max_drafts
+}
+
+test "a change that leaves a draft out of the index is refused" {
+  var before = State {}
+  before.keep_index()
+  var after = copy before, tx = saved_state.fake_tx("", Moment.epoch())
+  after.drafts.put("ann", plain_draft(0))
+  saved_state.run_rules(before, after, edit tx)
+  expect tx.broken_rule is not none
+}
