@@ -22,6 +22,9 @@ pub fn measure(designer: Str, due: time.Date, artwork: Grid) -> Cover {
 }
 
 pub fn distance(a: Cover, b: Cover) -> Int {
+  claim result == exact_distance(a, b)
+  claim 0 <= result <= (palette.size + layout.size) * 65_535
+
   difference(a.palette, b.palette) + difference(a.layout, b.layout)
 }
 
@@ -30,10 +33,20 @@ pub fn days_apart(a: Cover, b: Cover) -> Int {
 }
 
 pub fn resembles(a: Cover, b: Cover) -> Bool {
+  claim result == are_alike(a, b)
+
   a.designer != b.designer and days_apart(a, b) <= max_days_apart and distance(a, b) <= max_distance
 }
 
 pub fn likeness(own: Cover, other: Cover) -> Likeness {
+  claim result.designer == other.designer and result.due == other.due
+  claim result.distance == exact_distance(own, other)
+  claim result.qualities.has(:palette) == (exact_difference(own.palette, other.palette) <= 2_500)
+  claim result.qualities.has(:layout) == (exact_difference(own.layout, other.layout) <= 2_500)
+
+  // Nobody is warned without being told what matches.
+  claim if are_alike(own, other) { result.qualities.size > 0 }
+
   var qualities = List<Quality>()
   if difference(own.palette, other.palette) <= max_quality_distance { qualities.push(:palette) }
   if difference(own.layout, other.layout) <= max_quality_distance { qualities.push(:layout) }
@@ -42,8 +55,65 @@ pub fn likeness(own: Cover, other: Cover) -> Likeness {
 
 fn difference(a: [i16], b: [i16]) -> Int {
   require a.size == b.size and a.size <= layout.size
+  claim result == exact_difference(a, b)
+  claim 0 <= result <= a.size * 65_535
 
   var total = 0
-  for at in 0..a.size { total += (Int(a[at]) - b[at]).abs() }
+  for at in 0..a.size {
+    invariant total == exact_difference(a[..at], b[..at]) and 0 <= total <= at * 65_535
+
+    total += (Int(a[at]) - b[at]).abs()
+  }
+
   total
 }
+
+// ## What the claims mean
+
+// This is the comparison of one pair, in the README's numbers.
+pub spec fn are_alike(a: Cover, b: Cover) -> Bool {
+  a.designer != b.designer and exact_days_apart(a, b) <= 90 and exact_distance(a, b) <= 5_000
+}
+
+pub spec fn exact_days_apart(a: Cover, b: Cover) -> Int {
+  gap(a.due.day_number(), b.due.day_number())
+}
+
+pub spec fn exact_distance(a: Cover, b: Cover) -> Int {
+  exact_difference(a.palette, b.palette) + exact_difference(a.layout, b.layout)
+}
+
+pub spec fn exact_difference(a: [i16], b: [i16]) -> Int {
+  if a.size == 0 or b.size == 0 { return 0 }
+  exact_difference(a[..a.size - 1], b[..b.size - 1]) + gap(a[a.size - 1], b[b.size - 1])
+}
+
+pub spec fn gap(a: Int, b: Int) -> Int {
+  if a < b { b - a } else { a - b }
+}
+
+// The distance is the same in both directions, so both designers get the same verdict.
+pub proof fn is_symmetric(a: Cover, b: Cover) {
+  claim distance(a, b) == distance(b, a)
+  claim resembles(a, b) == resembles(b, a)
+  claim likeness(a, b).qualities == likeness(b, a).qualities
+
+  difference_is_symmetric(a.palette, b.palette)
+  difference_is_symmetric(a.layout, b.layout)
+}
+
+// A copy of someone else's cover for the same day never goes unnoticed.
+pub proof fn a_copy_is_alike(a: Cover, b: Cover) {
+  require a.designer != b.designer and a.due == b.due
+  require a.palette == b.palette and a.layout == b.layout
+  claim resembles(a, b)
+
+  no_difference_from_itself(a.palette)
+  no_difference_from_itself(a.layout)
+}
+
+proof fn difference_is_symmetric(a: [i16], b: [i16]) {
+  claim exact_difference(a, b) == exact_difference(b, a)
+}
+
+proof fn no_difference_from_itself(a: [i16]) { claim exact_difference(a, a) == 0 }
