@@ -112,6 +112,20 @@ pub proof fn a_copy_is_alike(a: Cover, b: Cover) {
   no_difference_from_itself(a.layout)
 }
 
+pub proof fn triangle_inequality(a: Cover, b: Cover, c: Cover) {
+  claim exact_distance(a, c) <= exact_distance(a, b) + exact_distance(b, c)
+  claim exact_distance(a, b) <= exact_distance(a, c) + exact_distance(b, c)
+
+  difference_is_a_metric(a.palette, b.palette, c.palette)
+  difference_is_a_metric(a.layout, b.layout, c.layout)
+}
+
+proof fn difference_is_a_metric(a: [i16], b: [i16], c: [i16]) {
+  require a.size == b.size and b.size == c.size
+  claim exact_difference(a, c) <= exact_difference(a, b) + exact_difference(b, c)
+  claim exact_difference(a, b) <= exact_difference(a, c) + exact_difference(b, c)
+}
+
 proof fn difference_is_symmetric(a: [i16], b: [i16]) {
   claim exact_difference(a, b) == exact_difference(b, a)
 }
