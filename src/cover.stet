@@ -39,10 +39,7 @@ pub fn resembles(a: Cover, b: Cover) -> Bool {
 }
 
 pub fn likeness(own: Cover, other: Cover) -> Likeness {
-  claim result.designer == other.designer and result.due == other.due
-  claim result.distance == exact_distance(own, other)
-  claim result.qualities.has(:palette) == (exact_difference(own.palette, other.palette) <= 2_500)
-  claim result.qualities.has(:layout) == (exact_difference(own.layout, other.layout) <= 2_500)
+  claim describes(result, own, other)
 
   // Nobody is warned without being told what matches.
   claim if are_alike(own, other) { result.qualities.size > 0 }
@@ -73,6 +70,14 @@ fn difference(a: [i16], b: [i16]) -> Int {
 // This is the comparison of one pair, in the README's numbers.
 pub spec fn are_alike(a: Cover, b: Cover) -> Bool {
   a.designer != b.designer and exact_days_apart(a, b) <= 90 and exact_distance(a, b) <= 5_000
+}
+
+pub spec fn describes(about: Likeness, own: Cover, other: Cover) -> Bool {
+  about.designer == other.designer
+    and about.due == other.due
+    and about.distance == exact_distance(own, other)
+    and about.qualities.has(:palette) == (exact_difference(own.palette, other.palette) <= 2_500)
+    and about.qualities.has(:layout) == (exact_difference(own.layout, other.layout) <= 2_500)
 }
 
 pub spec fn exact_days_apart(a: Cover, b: Cover) -> Int {

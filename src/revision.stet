@@ -2,8 +2,8 @@
 //
 // No list of resemblances is kept. One is standing just when two latest covers resemble each other,
 // so the news is the difference between what the old cover resembles and what the new one does.
-import ./cover { Cover, Likeness, likeness, resembles }
-import ./cover_tree { Tree }
+import ./cover { are_alike, Cover, Likeness, likeness, resembles }
+import ./cover_tree { contents, Tree }
 
 // Why a resemblance ended. If both the looks and the dates moved apart, it's `looks`.
 pub type Parting = looks | dates | withdrawn
@@ -13,20 +13,92 @@ pub data Notice { reader: Text, news: News }
 // `before` is none for a first draft, and `after` for a withdrawal. It makes no difference whether
 // the tree has either of them, since nobody resembles themselves.
 pub fn notices(tree: Tree, before: Cover?, after: Cover?) -> List<Notice> {
-  var told = List<Notice>()
-  if before is some(own) {
-    for other in lookalikes_of_only(tree, own, unlike: after) {
-      reason = parting(after, other)
-      told.push(Notice { reader: own.designer, news: :apart(other.designer, reason) })
-      told.push(Notice { reader: other.designer, news: :apart(own.designer, reason) })
+  // Both designers hear of each resemblance that starts, and of each that ends.
+  claim every other in contents(tree) {
+    if after is some(own) and is_only_like(after, before, other) {
+      tells_alike(result, own, other) and tells_alike(result, other, own)
     }
   }
 
-  if after is some(own) {
-    for other in lookalikes_of_only(tree, own, unlike: before) {
-      told.push(Notice { reader: own.designer, news: :alike(likeness(own, other)) })
-      told.push(Notice { reader: other.designer, news: :alike(likeness(other, own)) })
+  claim every other in contents(tree) {
+    if before is some(own) and is_only_like(before, after, other) {
+      tells_apart(result, own, other) and tells_apart(result, other, own)
     }
+  }
+
+  // Each notice is about a resemblance that did start or end, so one that stands isn't announced.
+  claim every notice in result {
+    any other in contents(tree) {
+      match notice.news {
+        :alike(_) => after is some(own)
+          and is_only_like(after, before, other)
+          and is_between(notice, own, other)
+        :apart(_, _) => before is some(own)
+          and is_only_like(before, after, other)
+          and is_between(notice, own, other)
+      }
+    }
+  }
+
+  // Nothing is said twice.
+  claim result.size
+    == 2 * contents(tree).count(other => is_only_like(after, before, other))
+      + 2 * contents(tree).count(other => is_only_like(before, after, other))
+
+  // Nobody is warned about their own cover.
+  claim every notice in result {
+    not (notice.news is :alike(about) and about.designer == notice.reader)
+  }
+
+  ended = if before is some(own) {
+    endings(own, lookalikes_of_only(tree, own, after), after)
+  } else {
+    []
+  }
+
+  started = if after is some(own) {
+    beginnings(own, lookalikes_of_only(tree, own, before))
+  } else {
+    []
+  }
+
+  ended + started
+}
+
+fn beginnings(own: Cover, others: [Cover]) -> List<Notice> {
+  claim every notice in result {
+    notice.news is :alike(_) and any other in others { is_between(notice, own, other) }
+  }
+
+  claim result.size == 2 * others.size
+  claim every other in others {
+    tells_alike(result, own, other) and tells_alike(result, other, own)
+  }
+
+  var told = List<Notice>()
+  for other in others {
+    told.push(Notice { reader: own.designer, news: :alike(likeness(own, other)) })
+    told.push(Notice { reader: other.designer, news: :alike(likeness(other, own)) })
+  }
+
+  told
+}
+
+fn endings(own: Cover, others: [Cover], after: Cover?) -> List<Notice> {
+  claim every notice in result {
+    notice.news is :apart(_, _) and any other in others { is_between(notice, own, other) }
+  }
+
+  claim result.size == 2 * others.size
+  claim every other in others {
+    tells_apart(result, own, other) and tells_apart(result, other, own)
+  }
+
+  var told = List<Notice>()
+  for other in others {
+    reason = parting(after, other)
+    told.push(Notice { reader: own.designer, news: :apart(other.designer, reason) })
+    told.push(Notice { reader: other.designer, news: :apart(own.designer, reason) })
   }
 
   told
@@ -34,10 +106,60 @@ pub fn notices(tree: Tree, before: Cover?, after: Cover?) -> List<Notice> {
 
 // Returns the covers that resemble one version of a cover, but not the other.
 fn lookalikes_of_only(tree: Tree, own: Cover, unlike: Cover?) -> List<Cover> {
-  tree.lookalikes(own).filter(other => not (unlike is some(version) and resembles(version, other)))
+  claim result == contents(tree).filter(other => is_only_like(own, unlike, other))
+
+  proof filter_twice(contents(tree), own, unlike)
+  tree.lookalikes(own).filter(other => not resembles_version(unlike, other))
+}
+
+fn resembles_version(version: Cover?, other: Cover) -> Bool {
+  claim result == is_like(version, other)
+
+  version is some(own) and resembles(own, other)
 }
 
 fn parting(after: Cover?, other: Cover) -> Parting {
   own = after else return :withdrawn
   if cover.distance(own, other) > cover.max_distance { :looks } else { :dates }
+}
+
+// ## What the claims mean
+
+spec fn is_only_like(version: Cover?, unlike: Cover?, other: Cover) -> Bool {
+  is_like(version, other) and not is_like(unlike, other)
+}
+
+spec fn is_like(version: Cover?, other: Cover) -> Bool {
+  version is some(own) and are_alike(own, other)
+}
+
+spec fn is_between(notice: Notice, a: Cover, b: Cover) -> Bool {
+  subject = match notice.news {
+    :alike(about) => about.designer
+    :apart(designer, _) => designer
+  }
+
+  (notice.reader == a.designer and subject == b.designer)
+    or (notice.reader == b.designer and subject == a.designer)
+}
+
+spec fn tells_alike(told: [Notice], reader: Cover, other: Cover) -> Bool {
+  any notice in told {
+    notice.reader == reader.designer
+      and notice.news is :alike(about)
+      and cover.describes(about, reader, other)
+  }
+}
+
+spec fn tells_apart(told: [Notice], reader: Cover, other: Cover) -> Bool {
+  any notice in told {
+    notice.reader == reader.designer
+      and notice.news is :apart(designer, _)
+      and designer == other.designer
+  }
+}
+
+proof fn filter_twice(covers: [Cover], own: Cover, unlike: Cover?) {
+  claim covers.filter(other => are_alike(own, other)).filter(other => not is_like(unlike, other))
+    == covers.filter(other => is_only_like(own, unlike, other))
 }
