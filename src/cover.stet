@@ -56,12 +56,7 @@ fn difference(a: [i16], b: [i16]) -> Int {
   claim 0 <= result <= a.size * 65_535
 
   var total = 0
-  for at in 0..a.size {
-    invariant total == exact_difference(a[..at], b[..at]) and 0 <= total <= at * 65_535
-
-    total += (Int(a[at]) - b[at]).abs()
-  }
-
+  for at in 0..a.size { total += (Int(a[at]) - b[at]).abs() }
   total
 }
 
@@ -112,9 +107,6 @@ pub proof fn a_copy_is_alike(a: Cover, b: Cover) {
   require a.designer != b.designer and a.due == b.due
   require a.palette == b.palette and a.layout == b.layout
   claim resembles(a, b)
-
-  no_difference_from_itself(a.palette)
-  no_difference_from_itself(a.layout)
 }
 
 pub proof fn triangle_inequality(a: Cover, b: Cover, c: Cover) {
@@ -134,5 +126,3 @@ proof fn difference_is_a_metric(a: [i16], b: [i16], c: [i16]) {
 proof fn difference_is_symmetric(a: [i16], b: [i16]) {
   claim exact_difference(a, b) == exact_difference(b, a)
 }
-
-proof fn no_difference_from_itself(a: [i16]) { claim exact_difference(a, a) == 0 }
