@@ -238,3 +238,11 @@ test "a designer who stops reading holds nobody up, and is told what their full 
     expect lines[2_000] == "APART 2100 bo withdrawn"
   })
 }
+
+test "a connection that stalls before its HELLO or partway through a line is closed" {
+  with_server(() => {
+    sign_in("ann")
+    expect write_bytes("ann", "DRAFT 2027", 35s).is_closed()
+    expect write_bytes("stranger", "", 65s).is_closed()
+  })
+}
