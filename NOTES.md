@@ -13,3 +13,14 @@
 4. When two covers start to look alike, both designers hear which qualities match, and both hear when they diverge.
 5. I'm never warned about my own cover, or about a book that's due out far from mine.
 6. A draft that was confirmed isn't lost, nor are its notices, and nobody else can replace it.
+
+## Other rules
+- An `APART` says `looks` if the looks and the dates both moved apart.
+- `WITHDRAW` with no draft, and `SEEN` of a notice that was already seen, are `OK` and change nothing. `LIST` with no draft is empty, and its ties go by name.
+- A designer may have several connections, and each gets their notices. A `SEEN` on one counts for all.
+- A draft never expires, and any due date is accepted, even a past one.
+- The designers file is read at startup, and its middle column is ignored. Removing someone from it leaves their draft standing, so withdraw that first.
+- Commands are in capitals, and a blank line is an unknown command.
+- A connection has 60 seconds to begin its `HELLO`, and 30 to finish a line. After signing in it may be silent forever, but it's closed if it leaves its output blocked for 60 seconds.
+- A cover that's nearly plain has almost no layout, so any two such covers match in layout.
+- While the disk is full, the broker still starts, lists and sends saved notices, but a change gets `ERR down`.
