@@ -2,7 +2,6 @@
 //
 // The grid is stretched over a fixed set of zones, and each zone is compared with the cover's
 // average. So a paler or a darker version of a design has the same layout.
-import arrays
 import ./grid { Color, Grid }
 
 // The zones are square on a cover of the usual shape.
@@ -26,9 +25,11 @@ pub fn measure(artwork: Grid) -> Layout {
 
   // To stay exact, these aren't divided by `scale`, which cancels out.
   scale = size * artwork.width * artwork.height
-  offsets = arrays.map(totals, total => size * total - grand_total)
+  offsets = totals.map(total => size * total - grand_total)
   contrast = max(offsets.sum(offset => offset.abs()), size * faint_contrast * scale)
-  arrays.map(offsets, offset => i16(offset * whole / contrast))
+  var zones: Layout = [0; size]
+  for at, offset in offsets { zones[at] = i16(offset * whole / contrast) }
+  zones
 }
 
 // Returns each zone's average lightness, times the number of cells in the grid.

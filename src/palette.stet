@@ -3,7 +3,6 @@
 // The reference colors are the 27 that have each of red, green and blue at none, half or full. A
 // cell is shared among those around its color, so a slight change of tint is a slight change of
 // palette. Giving it all to the nearest would put a cliff between some neighboring colors.
-import arrays
 import ./grid { Grid }
 
 pub const size = 27
@@ -25,7 +24,9 @@ pub fn measure(artwork: Grid) -> Palette {
   }
 
   grand_total = totals.sum()
-  arrays.map(totals, total => i16(total * whole / grand_total))
+  var shares: Palette = [0; size]
+  for at, total in totals { shares[at] = i16(total * whole / grand_total) }
+  shares
 }
 
 // Shares a channel among none, half and full, in 255ths.
