@@ -246,3 +246,26 @@ test "a connection that stalls before its HELLO or partway through a line is clo
     expect write_bytes("stranger", "", 65s).is_closed()
   })
 }
+
+test "a connection is closed once its output has been blocked for 60 seconds, and no sooner" {
+  blocked_for = each(59s, 61s)
+  with_server(() => {
+    for designer in ["ann", "bo"] {
+      sign_in(designer)
+      _ = publish(designer, moon)
+    }
+
+    // These replies are more than the network holds, and ann reads none of them for now.
+    requests = 4_000
+    expect not write_bytes("ann", "LIST\n".repeat(requests), 0s).is_closed()
+    wait(blocked_for)
+
+    reply = write_bytes("ann", "", 1s)
+    if blocked_for < 60s {
+      expect reply.bytes().utf8_lossy().count("OK 1\n") == requests and not reply.is_closed()
+    } else {
+      expect reply.is_closed()
+      expect come_back("ann", "ann again") == "ALIKE 1 bo 2027-09-14 palette,layout 0\n"
+    }
+  })
+}
