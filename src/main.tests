@@ -1,7 +1,7 @@
 // These tests run the real main on a simulated network, disk and clock.
 import tasks
 import server/scenarios {
-  checkpoint, close, power_loss, send_sigterm, set_disk_fault, start, wait, write_bytes,
+  checkpoint, close, kill, power_loss, send_sigterm, set_disk_fault, start, wait, write_bytes,
 }
 
 with scenarios
@@ -169,6 +169,47 @@ test "notices wait for a designer who is away, until they say that they've seen 
 
     expect send("tuesday", "SEEN 2") == "OK\n"
     expect come_back("ann", "wednesday") == ""
+  })
+}
+
+type Stop = shutdown | crash | power_failure
+
+test "after a restart, seen notices stay gone and the numbers carry on" {
+  seen = each(1, 2)
+  with_server(() => {
+    for designer in ["ann", "bo"] { sign_in(designer) }
+    _ = publish("ann", moon)
+    _ = publish("bo", moon)
+    _ = publish("bo", sunrise)
+    _ = receive("ann")
+    expect send("ann", "SEEN {seen}") == "OK\n"
+
+    match each(Stop.all) {
+      :shutdown => send_sigterm()
+      :crash => kill()
+      :power_failure => power_loss()
+    }
+
+    start([])
+    expect come_back("ann", "ann again") == if seen == 1 { "APART 2 bo looks\n" } else { "" }
+    expect come_back("bo", "bo again")
+      == "ALIKE 1 ann 2027-09-14 palette,layout 0\nAPART 2 ann looks\n"
+    expect publish("bo again", moon) == "OK\nALIKE 3 ann 2027-09-14 palette,layout 0\n"
+    expect receive("ann again") == "ALIKE 3 bo 2027-09-14 palette,layout 0\n"
+  })
+}
+
+test "whatever fails, a confirmed SEEN holds, and no number is used twice" {
+  with_server(() => {
+    for designer in ["ann", "bo"] { sign_in(designer) }
+    _ = publish("bo", moon)
+    _ = publish("ann", moon)
+    reply = simulate(() => send("ann", "SEEN 1"))
+
+    waiting = come_back("ann", "ann again")
+    was_dropped = waiting == "ALIKE 1 bo 2027-09-14 palette,layout 0\n"
+    expect waiting == "" or (was_dropped and not reply.contains("OK"))
+    expect send("ann again", "WITHDRAW") == "OK\nAPART 2 bo withdrawn\n"
   })
 }
 
