@@ -61,6 +61,9 @@ pub fn Tree.lookalikes(self, own: Cover) -> List<Cover> {
   // The search finds exactly the covers that comparing `own` with each one would find.
   claim result == contents(self).filter(other => are_alike(own, other))
 
+  // It measures no distance to a cover in a branch that can be ruled out.
+  claim cover.distance.calls.size <= comparisons(self, own)
+
   var found = List<Cover>()
   @search(own, edit found)
   found
@@ -68,6 +71,7 @@ pub fn Tree.lookalikes(self, own: Cover) -> List<Cover> {
 
 fn Tree.search(self, own: Cover, edit found: List<Cover>) {
   claim found == old found + contents(self).filter(other => are_alike(own, other))
+  claim cover.distance.calls.size <= comparisons(self, own)
 
   match self {
     :leaf(covers) => found.append(covers.filter(other => resembles(own, other)))
@@ -146,6 +150,21 @@ pub spec fn contents(tree: Tree) -> [Cover] {
   match tree {
     :leaf(covers) => covers
     :fork(fork) => contents(fork.near) + contents(fork.far)
+  }
+}
+
+// Counts the covers that a search for `own` has to compare, vantages included.
+spec fn comparisons(tree: Tree, own: Cover) -> Int {
+  claim result >= 0
+
+  match tree {
+    :leaf(covers) => covers.size
+    :fork(fork) => {
+      from_vantage = exact_separation(fork.vantage, own)
+      near = if from_vantage - reach <= fork.radius { comparisons(fork.near, own) } else { 0 }
+      far = if from_vantage + reach >= fork.radius { comparisons(fork.far, own) } else { 0 }
+      1 + near + far
+    }
   }
 }
 

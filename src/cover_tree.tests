@@ -23,15 +23,6 @@ fn expect_exact_search(tree: Tree, covers: [Cover], own: Cover) {
   expect designers(tree.lookalikes(own)) == designers(covers.filter(other => resembles(own, other)))
 }
 
-// Counts the covers that a search for `own` has to compare, vantages included.
-fn comparisons(tree: Tree, own: Cover) -> Int {
-  :fork(fork) = tree else return tree.size()
-  from_vantage = separation(fork.vantage, own)
-  near = if from_vantage - reach <= fork.radius { comparisons(fork.near, own) } else { 0 }
-  far = if from_vantage + reach >= fork.radius { comparisons(fork.far, own) } else { 0 }
-  1 + near + far
-}
-
 test "a search finds what comparing every pair finds" {
   count = each(0, 1, 8, 9, 17, 300)
   var rng = random.new(1)
@@ -42,11 +33,12 @@ test "a search finds what comparing every pair finds" {
   expect_exact_search(tree, covers, lattice_cover(edit rng, -1))
 }
 
+// `Tree.lookalikes` is proved to stay within `comparisons`, so this limits the real search.
 test "over ten years of books, a search skips most of the covers" {
   var rng = random.new(2)
   covers = List.filled_by(2_000, i => lattice_cover(edit rng, i, seasons: 40))
-  tree = build(covers)
-  expect covers.all(own => comparisons(tree, own) < 300)
+  tree = build(copy covers)
+  claim every own in covers { comparisons(tree, own) < 300 }
 }
 
 fn depth(tree: Tree) -> Int {
