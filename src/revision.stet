@@ -13,7 +13,9 @@ pub data Notice { reader: Text, news: News }
 // `before` is none for a first draft, and `after` for a withdrawal. It makes no difference whether
 // the tree has either of them, since nobody resembles themselves.
 pub fn notices(tree: Tree, before: Cover?, after: Cover?) -> List<Notice> {
-  // Both designers hear of each resemblance that starts, and of each that ends.
+  proved require if before is some(was) and after is some(own) { was.designer == own.designer }
+
+  // Both designers hear of each resemblance that starts, and of each that ends and why.
   claim every other in contents(tree) {
     if after is some(own) and is_only_like(after, before, other) {
       tells_alike(result, own, other) and tells_alike(result, other, own)
@@ -22,20 +24,23 @@ pub fn notices(tree: Tree, before: Cover?, after: Cover?) -> List<Notice> {
 
   claim every other in contents(tree) {
     if before is some(own) and is_only_like(before, after, other) {
-      tells_apart(result, own, other) and tells_apart(result, other, own)
+      tells_apart(result, own, other, right_reason(after, other))
+        and tells_apart(result, other, own, right_reason(after, other))
     }
   }
 
   // Each notice is about a resemblance that did start or end, so one that stands isn't announced.
+  // Nobody is given a reason that's untrue.
   claim every notice in result {
     any other in contents(tree) {
       match notice.news {
         :alike(_) => after is some(own)
           and is_only_like(after, before, other)
           and is_between(notice, own, other)
-        :apart(_, _) => before is some(own)
+        :apart(_, reason) => before is some(own)
           and is_only_like(before, after, other)
           and is_between(notice, own, other)
+          and is_true_reason(reason, after, other)
       }
     }
   }
@@ -86,12 +91,15 @@ fn beginnings(own: Cover, others: [Cover]) -> List<Notice> {
 
 fn endings(own: Cover, others: [Cover], after: Cover?) -> List<Notice> {
   claim every notice in result {
-    notice.news is :apart(_, _) and any other in others { is_between(notice, own, other) }
+    notice.news is :apart(_, reason) and any other in others {
+      is_between(notice, own, other) and reason == right_reason(after, other)
+    }
   }
 
   claim result.size == 2 * others.size
   claim every other in others {
-    tells_apart(result, own, other) and tells_apart(result, other, own)
+    tells_apart(result, own, other, right_reason(after, other))
+      and tells_apart(result, other, own, right_reason(after, other))
   }
 
   var told = List<Notice>()
@@ -119,6 +127,8 @@ fn resembles_version(version: Cover?, other: Cover) -> Bool {
 }
 
 fn parting(after: Cover?, other: Cover) -> Parting {
+  claim result == right_reason(after, other)
+
   own = after else return :withdrawn
   if cover.distance(own, other) > cover.max_distance { :looks } else { :dates }
 }
@@ -131,6 +141,21 @@ spec fn is_only_like(version: Cover?, unlike: Cover?, other: Cover) -> Bool {
 
 spec fn is_like(version: Cover?, other: Cover) -> Bool {
   version is some(own) and are_alike(own, other)
+}
+
+spec fn right_reason(after: Cover?, other: Cover) -> Parting {
+  match after {
+    none => :withdrawn
+    some(own) => if cover.exact_distance(own, other) <= 5_000 { :dates } else { :looks }
+  }
+}
+
+spec fn is_true_reason(reason: Parting, after: Cover?, other: Cover) -> Bool {
+  match reason {
+    :looks => after is some(own) and cover.exact_distance(own, other) > 5_000
+    :dates => after is some(own) and cover.exact_days_apart(own, other) > 90
+    :withdrawn => after is none
+  }
 }
 
 spec fn is_between(notice: Notice, a: Cover, b: Cover) -> Bool {
@@ -151,11 +176,9 @@ spec fn tells_alike(told: [Notice], reader: Cover, other: Cover) -> Bool {
   }
 }
 
-spec fn tells_apart(told: [Notice], reader: Cover, other: Cover) -> Bool {
+spec fn tells_apart(told: [Notice], reader: Cover, other: Cover, reason: Parting) -> Bool {
   any notice in told {
-    notice.reader == reader.designer
-      and notice.news is :apart(designer, _)
-      and designer == other.designer
+    notice.reader == reader.designer and notice.news == :apart(other.designer, reason)
   }
 }
 
