@@ -51,3 +51,10 @@ pub fn Inboxes.backlog(self, reader: Str, sent: Int) -> Backlog {
   notices = rows.map(((key, news)) => (key.1, news))
   Backlog { missed: latest - max(sent, seen) - notices.size, notices, latest }
 }
+
+// Whether nobody but this designer has had notices marked as seen since `before`.
+pub fn Inboxes.only_seen_by(self, before: Inboxes, designer: Str) -> Bool {
+  @marks.all_changes(before.marks, (reader, was, now) => {
+    reader == designer or (now?.seen else 0) == (was?.seen else 0)
+  })
+}

@@ -29,11 +29,19 @@ pub const database = saved_state.Database<State>.new()
 
 pub State is saved_state.Stored {
   // This runs after every change, and nothing is saved if a rule is broken.
-  fn rules(_before: State, after: State, edit tx: saved_state.Tx) {
+  fn rules(before: State, after: State, edit tx: saved_state.Tx) {
     tx.guard_rule(
       "the index has as many covers as there are drafts",
       after.tree().size() == after.drafts.size(),
     )
+
+    only_own_draft = after.drafts.all_changes(before.drafts, (owner, _, _) => owner == tx.user_id)
+    kept_drafts = tx.keeps_rule("only its designer can replace or withdraw a draft", only_own_draft)
+    proved require kept_drafts
+
+    only_own_marks = after.inboxes.only_seen_by(before.inboxes, tx.user_id)
+    kept_marks = tx.keeps_rule("only their reader can mark notices as seen", only_own_marks)
+    proved require kept_marks
   }
 }
 

@@ -85,11 +85,35 @@ test "an inbox has room for all that one revision can bring" {
   expect inboxes.max_unseen >= max_drafts
 }
 
-test "a change that leaves a draft out of the index is refused" {
+// Returns the rule that the caller would break by this change, while ann and bo have a notice each.
+fn broken_rule(caller: Str, change: fn(edit State)) -> Text? {
   var before = State {}
-  before.keep_index()
-  var after = copy before, tx = saved_state.fake_tx("", Moment.epoch())
-  after.drafts.put("ann", plain_draft(0))
+  for designer in ["ann", "bo"] { before.publish(designer, plain_draft(0)) }
+  var after = copy before, tx = saved_state.fake_tx(caller, Moment.epoch())
+  change(edit after)
   saved_state.run_rules(before, after, edit tx)
-  expect tx.broken_rule is not none
+  tx.broken_rule.map(rule => "{rule.text()}")
+}
+
+test "a change that leaves a draft out of the index is refused" {
+  expect broken_rule("cy", (edit state) => state.drafts.put("cy", plain_draft(0)))
+    == "the index has as many covers as there are drafts"
+}
+
+test "a change to someone else's draft is refused" {
+  caller = each("ann", "bo", "")
+  draft = each(some(plain_draft(1)), none)
+  expect broken_rule(caller, (edit state) => state.revise("ann", draft))
+    == if caller == "ann" {
+      none
+    } else {
+      some("only its designer can replace or withdraw a draft")
+    }
+}
+
+test "a change that marks someone else's notices as seen is refused" {
+  caller = each("ann", "bo", "")
+  expect broken_rule(caller, (edit state) => state.inboxes.mark_seen("ann", 1) catch _ {
+    panic("she has one")
+  }) == if caller == "ann" { none } else { some("only their reader can mark notices as seen") }
 }

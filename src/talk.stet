@@ -1,6 +1,7 @@
 // Handles one connection. A reply or a notice is sent only once its change is safely on disk.
 import error
 import net
+import server/auth { VerifiedUser }
 import server/auth_throttle
 import server/config
 import server/listener
@@ -19,7 +20,8 @@ pub const options: listener.Options = listener.Options {
 }
 
 pub fn handle_connection(edit connection: listener.Connection, tokens: config.Tokens) {
-  designer = sign_in(edit connection, tokens) else return
+  caller = sign_in(edit connection, tokens) else return
+  designer = caller.user
   connection.idle_timeout = forever  // A designer may only listen. TCP keepalive drops a dead one.
   var sent = 0
   loop {
@@ -28,7 +30,7 @@ pub fn handle_connection(edit connection: listener.Connection, tokens: config.To
     sent = backlog.latest
 
     line = read_request(edit connection, designer, sent) else continue
-    reply = respond(designer, protocol.parse(line)) catch e {
+    reply = respond(caller, protocol.parse(line)) catch e {
       match e {
         // The client may be speaking another protocol, so its later lines mustn't run as commands.
         BadRequest(:unknown_command) => return connection.send("ERR unknown_command\n")
@@ -46,8 +48,8 @@ pub fn handle_connection(edit connection: listener.Connection, tokens: config.To
   }
 }
 
-// Answers the first line, and returns the designer's name if it has their token.
-fn sign_in(edit connection: listener.Connection, tokens: config.Tokens) -> Text? {
+// Answers the first line, and returns the designer if it has their token.
+fn sign_in(edit connection: listener.Connection, tokens: config.Tokens) -> VerifiedUser? {
   connection.mark_idle()
   token = protocol.parse_hello(connection.read_line(max_hello_size)) else {
     connection.send("ERR hello_first\n")
@@ -56,8 +58,10 @@ fn sign_in(edit connection: listener.Connection, tokens: config.Tokens) -> Text?
 
   match auth_throttle.verify_token_text(connection.socket, token, tokens) {
     :valid(designer) => {
+      // The throttle only returns a name, and a change's caller has to come from a proof.
+      identity = auth.verify_token_text(token, tokens) else panic("the token was just accepted")
       connection.send("OK {designer}\n")
-      return designer
+      return identity.with_stamp("")
     }
     :invalid => connection.send("ERR bad_token\n")
     :try_later => connection.send("ERR try_later\n")
@@ -76,14 +80,14 @@ fn read_request(edit connection: listener.Connection, designer: Str, sent: Int) 
   connection.read_line_or(protocol.max_line_size, news.key, () => news.is_due())
 }
 
-fn respond(designer: Str, request: Request) -> Text {
+// Each change is made for the caller, so that the store's rules know whose rows it may touch.
+fn respond(caller: VerifiedUser, request: Request) -> Text {
+  by = rules.verified_user(caller)
   match request {
-    :publish(draft) =>
-      database.change(rules.no_caller(), (state, _) => state.publish(designer, draft))
-    :withdraw => database.change(rules.no_caller(), (state, _) => state.withdraw(designer))
-    :seen(number) =>
-      database.change(rules.no_caller(), (state, _) => state.inboxes.mark_seen(designer, number))
-    :list => return protocol.listing(database.state().likenesses(designer))
+    :publish(draft) => database.change(by, (state, tx) => state.publish(tx.user_id, draft))
+    :withdraw => database.change(by, (state, tx) => state.withdraw(tx.user_id))
+    :seen(number) => database.change(by, (state, tx) => state.inboxes.mark_seen(tx.user_id, number))
+    :list => return protocol.listing(database.state().likenesses(caller.user))
   }
 
   "OK\n"
