@@ -21,13 +21,28 @@ pub Inboxes is store.Tables
 // What a connection has yet to send. The `missed` notices came before these, and were dropped.
 pub data Backlog { missed: Int, notices: List<(Int, News)>, latest: Int }
 
-pub fn Inboxes.new() -> Inboxes { Inboxes {} }
+pub fn Inboxes.new() -> Inboxes {
+  claim result.is_valid()
+
+  Inboxes {}
+}
 
 fn Inboxes.marks_of(self, reader: Str) -> Marks { @marks.get(reader) else Marks {} }
 
 pub fn Inboxes.latest(self, reader: Str) -> Int { @marks_of(reader).latest }
 
-pub fn Inboxes.deliver(edit self, notice: Notice) {
+pub fn Inboxes.deliver_all(edit self, told: [Notice]) {
+  // Each notice reaches its reader's inbox once and in order, and nothing else arrives.
+  claim if (old self).is_valid() { @is_valid() and @received(old self, told) }
+
+  for done, notice in told {
+    invariant if (old self).is_valid() { @is_valid() and @received(old self, told[..done]) }
+
+    @deliver(notice)
+  }
+}
+
+fn Inboxes.deliver(edit self, notice: Notice) {
   marks = @marks_of(notice.reader)
   number = marks.latest + 1
   @marks.put(notice.reader, Marks { ..marks, latest: number })
@@ -37,6 +52,12 @@ pub fn Inboxes.deliver(edit self, notice: Notice) {
 
 // Discards the notices up to and including this number.
 pub fn Inboxes.mark_seen(edit self, reader: Str, number: Int) {
+  claim fails == (number > (old self).given(reader))
+  claim if succeeds { @seen(reader) == max((old self).seen(reader), number) }
+  claim every other: Text { other == reader or @seen(other) == (old self).seen(other) }
+  claim every each: Text { @given(each) == (old self).given(each) }
+  claim if (old self).is_valid() { @is_valid() and @keeps_notices_of(old self) }
+
   marks = @marks_of(reader)
   if number > marks.latest { fail NoSuchNotice {} }
   if number <= marks.seen { return }
@@ -57,4 +78,66 @@ pub fn Inboxes.only_seen_by(self, before: Inboxes, designer: Str) -> Bool {
   @marks.all_changes(before.marks, (reader, was, now) => {
     reader == designer or (now?.seen else 0) == (was?.seen else 0)
   })
+}
+
+// ## What the claims mean
+
+// The number of the last notice that the reader has seen.
+pub spec fn Inboxes.seen(self, reader: Str) -> Int { @marks.row(reader)?.seen else 0 }
+
+// The number of notices that the reader has ever been given.
+pub spec fn Inboxes.given(self, reader: Str) -> Int { @marks.row(reader)?.latest else 0 }
+
+pub spec fn Inboxes.notice(self, reader: Str, number: Int) -> News? {
+  @notices.row((reader, number))
+}
+
+// A notice has to be kept if it's unseen, and among the reader's latest 2,000.
+pub spec fn Inboxes.must_keep(self, reader: Str, number: Int) -> Bool {
+  max(@seen(reader), @given(reader) - 2_000) < number <= @given(reader)
+}
+
+// Each inbox has just the notices that it must keep, so there are no gaps in their numbers.
+pub spec fn Inboxes.is_valid(self) -> Bool {
+  (every reader: Text { 0 <= @seen(reader) <= @given(reader) }) and every reader: Text {
+    every number: Int {
+      (@notice(reader, number) is not none) == @must_keep(reader, number)
+    }
+  }
+}
+
+// Each notice in `before` is still here under its number, unless it's been seen or crowded out.
+// Neither mark goes back, so a seen notice never returns, and no number is used twice.
+pub spec fn Inboxes.keeps_notices_of(self, before: Inboxes) -> Bool {
+  (every reader: Text {
+    @seen(reader) >= before.seen(reader) and @given(reader) >= before.given(reader)
+  })
+    and every reader: Text {
+      every number: Int {
+        if number <= before.given(reader) and @must_keep(reader, number) {
+          @notice(reader, number) == before.notice(reader, number)
+        }
+      }
+    }
+}
+
+pub spec fn addressed_to(told: [Notice], reader: Str) -> [Notice] {
+  told.filter(notice => notice.reader == reader)
+}
+
+// These inboxes are `before`, with each reader's part of `told` added under the next numbers.
+pub spec fn Inboxes.received(self, before: Inboxes, told: [Notice]) -> Bool {
+  @keeps_notices_of(before)
+    and (every reader: Text {
+      @seen(reader) == before.seen(reader)
+        and @given(reader) == before.given(reader) + addressed_to(told, reader).size
+    })
+    and every reader: Text {
+      every number: Int {
+        if number > before.given(reader) and @must_keep(reader, number) {
+          @notice(reader, number)
+            == addressed_to(told, reader)[number - before.given(reader) - 1].news
+        }
+      }
+    }
 }

@@ -42,6 +42,13 @@ pub State is saved_state.Stored {
     only_own_marks = after.inboxes.only_seen_by(before.inboxes, tx.user_id)
     kept_marks = tx.keeps_rule("only their reader can mark notices as seen", only_own_marks)
     proved require kept_marks
+
+    // These are proved for every change, and cost nothing as it runs.
+    if not tx.skips_proof {
+      proved require if before.inboxes.is_valid() {
+        after.inboxes.is_valid() and after.inboxes.keeps_notices_of(before.inboxes)
+      }
+    }
   }
 }
 
@@ -81,9 +88,13 @@ fn State.revise(edit self, designer: Str, draft: Draft?) {
   if draft is some(latest) { @drafts.put(designer, latest) } else { @drafts.remove(designer) }
   after = @cover_of(designer)
 
-  for notice in revision.notices(tree, before, after) { @inboxes.deliver(notice) }
+  @inboxes.deliver_all(revision.notices(tree, before, after))
 
   if before is some(own) { tree = tree.removing(own) }
   if after is some(own) { tree = tree.adding(own) }
   @index.put(only_row, tree)
 }
+
+// ## What the claims mean
+
+pub proof fn a_new_broker_is_valid() { claim State {}.inboxes.is_valid() }
