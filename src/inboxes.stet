@@ -67,8 +67,31 @@ pub fn Inboxes.mark_seen(edit self, reader: Str, number: Int) {
 
 // Returns the unseen notices after the number `sent`.
 pub fn Inboxes.backlog(self, reader: Str, sent: Int) -> Backlog {
+  claim if @is_valid() and sent <= @given(reader) { @is_backlog(result, reader, sent) }
+
   Marks { seen, latest } = @marks_of(reader)
   rows = @notices.all().under(reader).after((reader, sent)).to_list()
+  spec first = max(max(sent, seen), latest - 2_000) + 1
+  spec numbers = rows.map(((key, _)) => key.1)
+  prove every (key, _) in rows { key.0 == reader and key.1 > sent }
+  prove every (key, news) in rows { @notices.row(key) == news }
+  prove every (key, news) in rows { @notice(reader, key.1) == news }
+  prove every key: (Text, Int) {
+    if key.0 == reader and key.1 > sent and @notices.row(key) is not none {
+      rows.map(row => row.0).has(key)
+    }
+  }
+
+  prove every i in 1..rows.size { rows[i - 1].0.1 < rows[i].0.1 }
+  prove if @is_valid() and sent <= latest { numbers == range_list(first, latest + 1) } by {
+    prove every (key, _) in rows { @must_keep(reader, key.1) }
+    prove every number in numbers { first <= number <= latest }
+    prove every number in first..=latest { @notice(reader, number) is not none }
+    prove every number in first..=latest { rows.map(row => row.0).has((reader, number)) }
+    prove every number in first..=latest { numbers.has(number) }
+    counts_up(numbers, first, latest)
+  }
+
   notices = rows.map(((key, news)) => (key.1, news))
   Backlog { missed: latest - max(sent, seen) - notices.size, notices, latest }
 }
@@ -140,4 +163,32 @@ pub spec fn Inboxes.received(self, before: Inboxes, told: [Notice]) -> Bool {
         }
       }
     }
+}
+
+// The backlog has each kept notice after `sent`, in order, and counts the unseen ones that are
+// gone.
+spec fn Inboxes.is_backlog(self, backlog: Backlog, reader: Str, sent: Int) -> Bool {
+  skipped = max(sent, @seen(reader)) + backlog.missed
+  backlog.latest == @given(reader)
+    and backlog.missed == max(@given(reader) - max(sent, @seen(reader)) - 2_000, 0)
+    and backlog.notices.size == @given(reader) - skipped
+    and every at, (number, news) in backlog.notices {
+      number == skipped + 1 + at and @notice(reader, number) == news
+    }
+}
+
+// A rising list that has just the numbers in a range is that range.
+proof fn counts_up(numbers: [Int], first: Int, last: Int) {
+  require every i in 1..numbers.size { numbers[i - 1] < numbers[i] }
+  require every number in numbers { first <= number <= last }
+  require every number in first..=last { numbers.has(number) }
+  claim numbers == range_list(first, last + 1)
+
+  prove every i in 0..range_list(first, last + 1).size {
+    numbers.has(range_list(first, last + 1)[i])
+  }
+
+  prove every number in numbers { range_list(first, last + 1)[number - first] == number }
+
+  same_members_sorted(numbers, range_list(first, last + 1), (a, b) => a < b)
 }
