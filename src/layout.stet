@@ -20,26 +20,57 @@ const faint_contrast = 8_000
 pub type Layout = [i16; size]
 
 pub fn measure(artwork: Grid) -> Layout {
+  claim never panics
+  claim terminates
+
   totals = zone_totals(artwork)
+  prove every n in 0..=size { 0 <= totals[..n].sum() <= size * max_total } by {
+    sum_bounds(totals[..n], total => total, 0, max_total)
+  }
+
   grand_total = totals.sum()
+  prove 0 <= grand_total <= size * max_total
 
   // To stay exact, these aren't divided by `scale`, which cancels out.
   scale = size * artwork.width * artwork.height
   offsets = totals.map(total => size * total - grand_total)
+  prove every offset in offsets { -size * max_total <= offset <= size * max_total }
+  prove every n in 0..=size {
+    0 <= offsets[..n].sum(offset => offset.abs()) <= size * size * max_total
+  } by {
+    sum_bounds(offsets[..n], offset => offset.abs(), 0, size * max_total)
+  }
+
   contrast = max(offsets.sum(offset => offset.abs()), size * faint_contrast * scale)
   var zones: Layout = [0; size]
   for at, offset in offsets { zones[at] = i16(offset * whole / contrast) }
   zones
 }
 
+// No cell adds more than this to a zone's total.
+const most_per_zone = columns * rows * 255_000
+const max_total = grid.max_side * grid.max_side * size * most_per_zone
+
 // Returns each zone's average lightness, times the number of cells in the grid.
 fn zone_totals(artwork: Grid) -> [Int; size] {
+  claim every total in result { 0 <= total <= max_total }
+
+  prove artwork.colors.size <= grid.max_side * grid.max_side
+
   var totals: [Int; size] = [0; size]
   for at, color in artwork.colors {
+    invariant every total in totals { 0 <= total <= at * size * most_per_zone }
+
     for row in 0..rows {
+      invariant every total in totals { 0 <= total <= (at * size + row * columns) * most_per_zone }
+
       down = overlap(at / artwork.width, artwork.height, row, rows)
       if down == 0 { continue }
       for column in 0..columns {
+        invariant every total in totals {
+          0 <= total <= (at * size + row * columns + column) * most_per_zone
+        }
+
         across = overlap(at % artwork.width, artwork.width, column, columns)
         totals[row * columns + column] += across * down * lightness(color)
       }
@@ -51,6 +82,8 @@ fn zone_totals(artwork: Grid) -> [Int; size] {
 
 // Returns how much of a side a cell and a zone share, where the side is `cells * zones` long.
 fn overlap(cell: Int, cells: Int, zone: Int, zones: Int) -> Int {
+  claim 0 <= result <= max(zones, 0)
+
   max(min((cell + 1) * zones, (zone + 1) * cells) - max(cell * zones, zone * cells), 0)
 }
 
