@@ -20,6 +20,7 @@ const faint_contrast = 8_000
 pub type Layout = [i16; size]
 
 pub fn measure(artwork: Grid) -> Layout {
+  claim is_layout_of(result, artwork)
   claim never panics
   claim terminates
 
@@ -42,6 +43,8 @@ pub fn measure(artwork: Grid) -> Layout {
   }
 
   contrast = max(offsets.sum(offset => offset.abs()), size * faint_contrast * scale)
+  prove totals == exact_totals(artwork)
+  prove offsets == exact_offsets(artwork)
   var zones: Layout = [0; size]
   for at, offset in offsets { zones[at] = i16(offset * whole / contrast) }
   zones
@@ -53,6 +56,10 @@ const max_total = grid.max_side * grid.max_side * size * most_per_zone
 
 // Returns each zone's average lightness, times the number of cells in the grid.
 fn zone_totals(artwork: Grid) -> [Int; size] {
+  claim every zone in 0..size {
+    result[zone] == exact_total(artwork, zone, artwork.colors.size)
+  }
+
   claim every total in result { 0 <= total <= max_total }
 
   prove artwork.colors.size <= grid.max_side * grid.max_side
@@ -60,9 +67,12 @@ fn zone_totals(artwork: Grid) -> [Int; size] {
   var totals: [Int; size] = [0; size]
   for at, color in artwork.colors {
     invariant every total in totals { 0 <= total <= at * size * most_per_zone }
+    invariant every zone in 0..size { totals[zone] == exact_total(artwork, zone, at) }
 
+    spec before = totals
     for row in 0..rows {
       invariant every total in totals { 0 <= total <= (at * size + row * columns) * most_per_zone }
+      invariant adds_cell(totals, before, artwork, at, row * columns)
 
       down = overlap(at / artwork.width, artwork.height, row, rows)
       if down == 0 { continue }
@@ -70,6 +80,8 @@ fn zone_totals(artwork: Grid) -> [Int; size] {
         invariant every total in totals {
           0 <= total <= (at * size + row * columns + column) * most_per_zone
         }
+
+        invariant adds_cell(totals, before, artwork, at, row * columns + column)
 
         across = overlap(at % artwork.width, artwork.width, column, columns)
         totals[row * columns + column] += across * down * lightness(color)
@@ -82,6 +94,7 @@ fn zone_totals(artwork: Grid) -> [Int; size] {
 
 // Returns how much of a side a cell and a zone share, where the side is `cells * zones` long.
 fn overlap(cell: Int, cells: Int, zone: Int, zones: Int) -> Int {
+  claim result == exact_overlap(cell, cells, zone, zones)
   claim 0 <= result <= max(zones, 0)
 
   max(min((cell + 1) * zones, (zone + 1) * cells) - max(cell * zones, zone * cells), 0)
@@ -90,4 +103,52 @@ fn overlap(cell: Int, cells: Int, zone: Int, zones: Int) -> Int {
 // This is Rec. 601 luma, from 0 for black to 255,000 for white.
 fn lightness(color: Color) -> Int {
   299 * Int(color.red) + 587 * Int(color.green) + 114 * Int(color.blue)
+}
+
+// ## What the claims mean
+
+pub spec fn is_layout_of(zones: Layout, artwork: Grid) -> Bool {
+  offsets = exact_offsets(artwork)
+  faintest = size * 8_000 * size * artwork.width * artwork.height
+  contrast = max(offsets.sum(offset => offset.abs()), faintest)
+  every zone in 0..size { zones[zone] == offsets[zone] * 5_000 / contrast }
+}
+
+spec fn exact_offsets(artwork: Grid) -> [Int] {
+  exact_totals(artwork).map(total => size * total - exact_totals(artwork).sum())
+}
+
+spec fn exact_totals(artwork: Grid) -> [Int] {
+  range_list(0, size).map(zone => exact_total(artwork, zone, artwork.colors.size))
+}
+
+spec fn exact_total(artwork: Grid, zone: Int, cell_count: Int) -> Int {
+  range_list(0, cell_count).sum(at => light_in_zone(artwork, at, zone))
+}
+
+// A cell's lightness, times the area that it shares with the zone.
+spec fn light_in_zone(artwork: Grid, at: Int, zone: Int) -> Int {
+  color = artwork.colors.get(at) else return 0
+  across = exact_overlap(at % artwork.width, artwork.width, zone % 6, 6)
+  down = exact_overlap(at / artwork.width, artwork.height, zone / 6, 9)
+  across * down * (299 * Int(color.red) + 587 * Int(color.green) + 114 * Int(color.blue))
+}
+
+spec fn exact_overlap(cell: Int, cells: Int, zone: Int, zones: Int) -> Int {
+  start = max(cell * zones, zone * cells)
+  end = min((cell + 1) * zones, (zone + 1) * cells)
+  if start < end { end - start } else { 0 }
+}
+
+// The zones before `end` have had the cell at `at` added.
+spec fn adds_cell(
+  totals: [Int; size],
+  before: [Int; size],
+  artwork: Grid,
+  at: Int,
+  end: Int,
+) -> Bool {
+  every zone in 0..size {
+    totals[zone] == before[zone] + if zone < end { light_in_zone(artwork, at, zone) } else { 0 }
+  }
 }
