@@ -18,6 +18,8 @@ pub type Quality = palette | layout
 pub data Likeness { designer: Text, due: time.Date, qualities: List<Quality>, distance: Int }
 
 pub fn measure(designer: Str, due: time.Date, artwork: Grid) -> Cover {
+  claim result.designer == designer and is_cover_of(result, due, artwork)
+
   Cover { designer, due, palette: palette.measure(artwork), layout: layout.measure(artwork) }
 }
 
@@ -62,6 +64,14 @@ fn difference(a: [i16], b: [i16]) -> Int {
 
 // ## What the claims mean
 
+pub spec fn is_cover_of(each: Cover, due: time.Date, artwork: Grid) -> Bool {
+  opaque
+
+  each.due == due
+    and palette.is_palette_of(each.palette, artwork)
+    and layout.is_layout_of(each.layout, artwork)
+}
+
 // This is the comparison of one pair, in the README's numbers.
 pub spec fn are_alike(a: Cover, b: Cover) -> Bool {
   a.designer != b.designer and exact_days_apart(a, b) <= 90 and exact_distance(a, b) <= 5_000
@@ -100,6 +110,12 @@ pub proof fn is_symmetric(a: Cover, b: Cover) {
 
   difference_is_symmetric(a.palette, b.palette)
   difference_is_symmetric(a.layout, b.layout)
+}
+
+// A draft has just one cover.
+pub proof fn same_draft_same_cover(a: Cover, b: Cover, due: time.Date, artwork: Grid) {
+  require a.designer == b.designer and is_cover_of(a, due, artwork) and is_cover_of(b, due, artwork)
+  claim a == b
 }
 
 // A copy of someone else's cover for the same day never goes unnoticed.

@@ -3,7 +3,7 @@ import time
 import server/saved_state
 import server/store
 import ./cover { Cover, Likeness }
-import ./cover_tree { Tree }
+import ./cover_tree { contents, Tree }
 import ./grid { Grid }
 import ./inboxes { Inboxes }
 import ./revision
@@ -45,6 +45,7 @@ pub State is saved_state.Stored {
 
     // These are proved for every change, and cost nothing as it runs.
     if not tx.skips_proof {
+      proved require if before.is_indexed() { after.is_indexed() }
       proved require if before.inboxes.is_valid() {
         after.inboxes.is_valid() and after.inboxes.keeps_notices_of(before.inboxes)
       }
@@ -53,16 +54,48 @@ pub State is saved_state.Stored {
 }
 
 fn State.tree(self) -> Tree {
+  claim if @is_indexed() { are_latest(contents(result), @drafts) }
+
   if @index.get(only_row) is some(tree) { return tree }
-  cover_tree.build(@drafts.all().keys().filter_map(designer => @cover_of(designer)))
+  cover_tree.build(@latest_covers())
+}
+
+fn State.latest_covers(self) -> List<Cover> {
+  claim are_latest(result, @drafts)
+
+  designers = @drafts.keys_in(:all)
+  var covers = List<Cover>()
+  for done, designer in designers {
+    invariant every each: Cover {
+      covers.count_of(each)
+        == if is_latest(each, @drafts) and designers[..done].has(each.designer) { 1 } else { 0 }
+    }
+
+    covers.push(@cover_of(designer) else panic("they have a draft"))
+  }
+
+  covers
 }
 
 // After a start, each read builds a tree of its own until this call or a revision has kept one.
 pub fn State.keep_index(edit self) { @index.put(only_row, @tree()) }
 
 fn State.cover_of(self, designer: Str) -> Cover? {
+  claim (result is none) == (@drafts.row(designer) is none)
+  claim if result is some(own) { own.designer == designer }
+  claim every each: Cover {
+    (result == each) == (each.designer == designer and is_latest(each, @drafts))
+  }
+
   draft = try @drafts.get(designer)
-  cover.measure(designer, draft.due, draft.artwork)
+  own = cover.measure(designer, draft.due, draft.artwork)
+  prove every each: Cover {
+    if each.designer == designer and is_latest(each, @drafts) { each == own }
+  } by {
+    cover.same_draft_same_cover(each, own, draft.due, draft.artwork)
+  }
+
+  own
 }
 
 // Returns the covers that resemble the designer's, closest first.
@@ -74,15 +107,25 @@ pub fn State.likenesses(self, designer: Str) -> List<Likeness> {
 
 // Makes this the designer's latest draft.
 pub fn State.publish(edit self, designer: Str, draft: Draft) {
+  claim fails == (old @drafts.size() >= 2_000 and (old @drafts).row(designer) is none)
+  claim if succeeds { identical(@drafts.row(designer), some(draft)) }
+
   if @drafts.size() >= max_drafts and not @drafts.has(designer) { fail Refusal.too_many_drafts }
   @revise(designer, draft)
 }
 
 // Removes the designer's draft, if they have one.
-pub fn State.withdraw(edit self, designer: Str) { @revise(designer, none) }
+pub fn State.withdraw(edit self, designer: Str) {
+  claim @drafts.row(designer) is none
+
+  @revise(designer, none)
+}
 
 // The draft and its notices are saved in one change, so a crash can't keep one without the other.
 fn State.revise(edit self, designer: Str, draft: Draft?) {
+  claim identical(@drafts.row(designer), draft) and @drafts.differs_only_at(old @drafts, designer)
+  claim if (old self).is_indexed() { @is_indexed() }
+
   var tree = @tree()
   before = @cover_of(designer)
   if draft is some(latest) { @drafts.put(designer, latest) } else { @drafts.remove(designer) }
@@ -97,4 +140,22 @@ fn State.revise(edit self, designer: Str, draft: Draft?) {
 
 // ## What the claims mean
 
-pub proof fn a_new_broker_is_valid() { claim State {}.inboxes.is_valid() }
+type Drafts = store.Table<Text, Draft>
+
+spec fn is_latest(each: Cover, drafts: Drafts) -> Bool {
+  drafts.row(each.designer) is some(draft) and cover.is_cover_of(each, draft.due, draft.artwork)
+}
+
+// These are the covers of the designers' latest drafts, once each, and no others.
+spec fn are_latest(covers: [Cover], drafts: Drafts) -> Bool {
+  every each: Cover {
+    covers.count_of(each) == if is_latest(each, drafts) { 1 } else { 0 }
+  }
+}
+
+// This is true after any start, whatever was saved, since there's no tree until one is built.
+spec fn State.is_indexed(self) -> Bool {
+  if @index.row(only_row) is some(tree) { are_latest(contents(tree), @drafts) }
+}
+
+pub proof fn a_new_broker_is_valid() { claim State {}.is_indexed() and State {}.inboxes.is_valid() }
