@@ -15,40 +15,10 @@ pub data Notice { reader: Text, news: News }
 pub fn notices(tree: Tree, before: Cover?, after: Cover?) -> List<Notice> {
   proved require if before is some(was) and after is some(own) { was.designer == own.designer }
 
-  // Both designers hear of each resemblance that starts, and of each that ends and why.
-  claim every other in contents(tree) {
-    if after is some(own) and is_only_like(after, before, other) {
-      tells_alike(result, own, other) and tells_alike(result, other, own)
-    }
-  }
-
-  claim every other in contents(tree) {
-    if before is some(own) and is_only_like(before, after, other) {
-      tells_apart(result, own, other, right_reason(after, other))
-        and tells_apart(result, other, own, right_reason(after, other))
-    }
-  }
-
-  // Each notice is about a resemblance that did start or end, so one that stands isn't announced.
-  // Nobody is given a reason that's untrue.
-  claim every notice in result {
-    any other in contents(tree) {
-      match notice.news {
-        :alike(_) => after is some(own)
-          and is_only_like(after, before, other)
-          and is_between(notice, own, other)
-        :apart(_, reason) => before is some(own)
-          and is_only_like(before, after, other)
-          and is_between(notice, own, other)
-          and is_true_reason(reason, after, other)
-      }
-    }
-  }
-
-  // Nothing is said twice.
-  claim result.size
-    == 2 * contents(tree).count(other => is_only_like(after, before, other))
-      + 2 * contents(tree).count(other => is_only_like(before, after, other))
+  claim tells_each_beginning(result, contents(tree), before, after)
+  claim tells_each_ending(result, contents(tree), before, after)
+  claim tells_only_changes(result, contents(tree), before, after)
+  claim tells_nothing_twice(result, contents(tree), before, after)
 
   // Nobody is warned about their own cover.
   claim every notice in result {
@@ -134,6 +104,67 @@ fn parting(after: Cover?, other: Cover) -> Parting {
 }
 
 // ## What the claims mean
+
+// `told` is just what has to be said when a cover changes among these others.
+pub spec fn is_the_news(told: [Notice], covers: [Cover], before: Cover?, after: Cover?) -> Bool {
+  tells_each_beginning(told, covers, before, after)
+    and tells_each_ending(told, covers, before, after)
+    and tells_only_changes(told, covers, before, after)
+    and tells_nothing_twice(told, covers, before, after)
+}
+
+// Both designers hear of each resemblance that starts.
+spec fn tells_each_beginning(
+  told: [Notice],
+  covers: [Cover],
+  before: Cover?,
+  after: Cover?,
+) -> Bool {
+  every other in covers {
+    if after is some(own) and is_only_like(after, before, other) {
+      tells_alike(told, own, other) and tells_alike(told, other, own)
+    }
+  }
+}
+
+// Both designers hear of each resemblance that ends, and why.
+spec fn tells_each_ending(told: [Notice], covers: [Cover], before: Cover?, after: Cover?) -> Bool {
+  every other in covers {
+    if before is some(own) and is_only_like(before, after, other) {
+      tells_apart(told, own, other, right_reason(after, other))
+        and tells_apart(told, other, own, right_reason(after, other))
+    }
+  }
+}
+
+// Each notice is about a resemblance that did start or end, so one that stands isn't announced.
+// Nobody is given a reason that's untrue.
+spec fn tells_only_changes(told: [Notice], covers: [Cover], before: Cover?, after: Cover?) -> Bool {
+  every notice in told {
+    any other in covers {
+      match notice.news {
+        :alike(_) => after is some(own)
+          and is_only_like(after, before, other)
+          and is_between(notice, own, other)
+        :apart(_, reason) => before is some(own)
+          and is_only_like(before, after, other)
+          and is_between(notice, own, other)
+          and is_true_reason(reason, after, other)
+      }
+    }
+  }
+}
+
+spec fn tells_nothing_twice(
+  told: [Notice],
+  covers: [Cover],
+  before: Cover?,
+  after: Cover?,
+) -> Bool {
+  told.size
+    == 2 * covers.count(other => is_only_like(after, before, other))
+      + 2 * covers.count(other => is_only_like(before, after, other))
+}
 
 spec fn is_only_like(version: Cover?, unlike: Cover?, other: Cover) -> Bool {
   is_like(version, other) and not is_like(unlike, other)

@@ -6,7 +6,7 @@ import ./cover { Cover, Likeness }
 import ./cover_tree { contents, Tree }
 import ./grid { Grid }
 import ./inboxes { Inboxes }
-import ./revision
+import ./revision { Notice }
 
 pub const max_drafts = 2_000
 const only_row = 0
@@ -48,6 +48,10 @@ pub State is saved_state.Stored {
       proved require if before.is_indexed() { after.is_indexed() }
       proved require if before.inboxes.is_valid() {
         after.inboxes.is_valid() and after.inboxes.keeps_notices_of(before.inboxes)
+      }
+
+      proved require if before.is_indexed() and before.inboxes.is_valid() {
+        after.has_no_news_since(before) or after.announces_revision(before, tx.user_id)
       }
     }
   }
@@ -125,17 +129,25 @@ pub fn State.withdraw(edit self, designer: Str) {
 fn State.revise(edit self, designer: Str, draft: Draft?) {
   claim identical(@drafts.row(designer), draft) and @drafts.differs_only_at(old @drafts, designer)
   claim if (old self).is_indexed() { @is_indexed() }
+  claim if (old self).is_indexed() and (old @inboxes).is_valid() {
+    @announces_revision(old self, designer)
+  }
 
   var tree = @tree()
   before = @cover_of(designer)
   if draft is some(latest) { @drafts.put(designer, latest) } else { @drafts.remove(designer) }
   after = @cover_of(designer)
 
-  @inboxes.deliver_all(revision.notices(tree, before, after))
+  told = revision.notices(tree, before, after)
+  spec revised = Revision { covers: contents(tree), was: before, now: after, told }
+  @inboxes.deliver_all(told)
 
   if before is some(own) { tree = tree.removing(own) }
   if after is some(own) { tree = tree.adding(own) }
   @index.put(only_row, tree)
+  prove if (old self).is_indexed() and (old @inboxes).is_valid() {
+    @is_after(old self, designer, revised)
+  }
 }
 
 // ## What the claims mean
@@ -156,6 +168,39 @@ spec fn are_latest(covers: [Cover], drafts: Drafts) -> Bool {
 // This is true after any start, whatever was saved, since there's no tree until one is built.
 spec fn State.is_indexed(self) -> Bool {
   if @index.row(only_row) is some(tree) { are_latest(contents(tree), @drafts) }
+}
+
+// This is the cover of the designer's draft, or none if they have no draft.
+spec fn is_current(version: Cover?, designer: Str, drafts: Drafts) -> Bool {
+  match version {
+    some(own) => own.designer == designer and is_latest(own, drafts)
+    none => drafts.row(designer) is none
+  }
+}
+
+// No draft has changed, and nobody has been given a notice.
+spec fn State.has_no_news_since(self, before: State) -> Bool {
+  every designer: Text {
+    identical(@drafts.row(designer), before.drafts.row(designer))
+      and @inboxes.given(designer) == before.inboxes.given(designer)
+  }
+}
+
+// The inboxes have received just the news of the designer's change of cover, among the latest
+// drafts.
+spec fn State.announces_revision(self, before: State, designer: Str) -> Bool {
+  any revised: Revision { @is_after(before, designer, revised) }
+}
+
+spec data Revision { covers: List<Cover>, was: Cover?, now: Cover?, told: List<Notice> }
+
+spec fn State.is_after(self, before: State, designer: Str, revised: Revision) -> Bool {
+  Revision { covers, was, now, told } = revised
+  are_latest(covers, before.drafts)
+    and is_current(was, designer, before.drafts)
+    and is_current(now, designer, @drafts)
+    and revision.is_the_news(told, covers, was, now)
+    and @inboxes.received(before.inboxes, told)
 }
 
 pub proof fn a_new_broker_is_valid() { claim State {}.is_indexed() and State {}.inboxes.is_valid() }
