@@ -104,8 +104,37 @@ fn State.cover_of(self, designer: Str) -> Cover? {
 
 // Returns the covers that resemble the designer's, closest first.
 pub fn State.likenesses(self, designer: Str) -> List<Likeness> {
+  claim if @drafts.row(designer) is none { result.is_empty() }
+  claim every own: Cover {
+    if @is_indexed() and is_current(own, designer, @drafts) {
+      lists_lookalikes(result, own, @drafts)
+    }
+  }
+
+  claim every i in 1..result.size { result[i - 1].distance <= result[i].distance }
+
   own = @cover_of(designer) else return []
-  found = @tree().lookalikes(own).map(other => cover.likeness(own, other))
+  others = @tree().lookalikes(own)
+  found = others.map(other => cover.likeness(own, other))
+  prove if @is_indexed() { lists_lookalikes(found, own, @drafts) } by {
+    prove every other: Cover {
+      others.count_of(other)
+        == if is_latest(other, @drafts) and cover.are_alike(own, other) { 1 } else { 0 }
+    }
+
+    prove every i in 0..others.size { cover.describes(found[i], own, others[i]) }
+    prove every other in others { is_latest(other, @drafts) and cover.are_alike(own, other) }
+    prove every other in others { found.count(about => about.designer == other.designer) == 1 } by {
+      prove every each in others { (each.designer == other.designer) == (each == other) } by {
+        if each.designer == other.designer and @drafts.row(other.designer) is some(draft) {
+          cover.same_draft_same_cover(each, other, draft.due, draft.artwork)
+        }
+      }
+
+      prove others.count(each => each.designer == other.designer) == others.count_of(other)
+    }
+  }
+
   found.sorted_by(likeness => (likeness.distance, likeness.designer[..]))
 }
 
@@ -176,6 +205,22 @@ spec fn is_current(version: Cover?, designer: Str, drafts: Drafts) -> Bool {
     some(own) => own.designer == designer and is_latest(own, drafts)
     none => drafts.row(designer) is none
   }
+}
+
+// The list has each latest draft that resembles `own` once, and no others.
+spec fn lists_lookalikes(listed: [Likeness], own: Cover, drafts: Drafts) -> Bool {
+  (every other: Cover {
+    if is_latest(other, drafts) and cover.are_alike(own, other) {
+      listed.count(about => about.designer == other.designer) == 1
+    }
+  })
+    and every about in listed {
+      any other: Cover {
+        is_latest(other, drafts)
+          and cover.are_alike(own, other)
+          and cover.describes(about, own, other)
+      }
+    }
 }
 
 // No draft has changed, and nobody has been given a notice.
