@@ -6,7 +6,7 @@ import server/auth_throttle
 import server/config
 import server/listener
 import server/rules
-import ./inboxes { NoSuchNotice }
+import ./inboxes { Inboxes, NoSuchNotice }
 import ./protocol { BadRequest, Request }
 import ./state { database, Refusal }
 
@@ -20,6 +20,33 @@ pub const options: listener.Options = listener.Options {
 }
 
 pub fn handle_connection(edit connection: listener.Connection, tokens: config.Tokens) {
+  // A connection only reads the inbox of the designer who signed in, and only asks as them.
+  claim before Inboxes.backlog(_, reader, _) {
+    last sign_in returned some(caller) and reader == caller.user
+  }
+
+  claim before respond(asker, _) {
+    last sign_in returned some(caller) and asker.user == caller.user
+  }
+
+  // Each backlog begins where the last one ended.
+  claim before Inboxes.backlog(_, _, after) {
+    if Inboxes.backlog called {
+      last Inboxes.backlog returned earlier and after == earlier.latest
+    } else {
+      after == 0
+    }
+  }
+
+  // The latest backlog is always sent before the next wait.
+  claim before read_request(_, _, _) {
+    last Inboxes.backlog returned backlog
+      and last protocol.notice_lines(written) returned lines
+      and written == backlog
+      and last listener.Connection.send(_, bytes) returned _
+      and bytes == lines
+  }
+
   caller = sign_in(edit connection, tokens) else return
   designer = caller.user
   connection.idle_timeout = forever  // A designer may only listen. TCP keepalive drops a dead one.
