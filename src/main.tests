@@ -310,3 +310,132 @@ test "a connection is closed once its output has been blocked for 60 seconds, an
     }
   })
 }
+
+// ## The whole broker against a plain model
+
+type Designer = ann | bo | cy
+
+table Design | artwork: Str   | is_moon: Bool {
+  plain_moon | moon           | true
+  retouched  | retouched_moon | true
+  dawn       | sunrise        | false
+}
+
+table Due   | date: Str    | day: Int {
+  first     | "2027-09-14" | 0
+  last_near | "2027-12-13" | 90
+  first_far | "2027-12-14" | 91
+}
+
+type Action = draft(Design, Due) | withdraw | see(u8) | reconnect | cut_power
+type Steps = List<(Designer, Action)> where it.size <= 16
+
+// `notices` has every line that the designer was ever sent, of which they've seen the first `seen`.
+data Desk { draft: (Design, Due)? = none, notices: List<Text> = [], seen: Int = 0 }
+
+// Returns what the reader is told of the other's cover, or none if the two aren't alike.
+fn resemblance(desks: [Desk], reader: Designer, other: Designer) -> Text? {
+  (own_design, own_due) = try desks[Int(reader)].draft
+  (design, due) = try desks[Int(other)].draft
+  if reader == other or own_design.is_moon != design.is_moon or (own_due.day - due.day).abs() > 90 {
+    return none
+  }
+
+  "{other.name} {due.date} palette,layout {if own_design == design { 0 } else { 311 }}"
+}
+
+// Returns the reader's notices, sorted and without their numbers, by comparing every pair.
+fn news_for(reader: Designer, before: [Desk], after: [Desk]) -> List<Text> {
+  var news = List<Text>()
+  for other in Designer.all {
+    match (resemblance(before, reader, other), resemblance(after, reader, other)) {
+      (none, some(likeness)) => news.push("ALIKE {likeness}")
+      (some(_), none) => {
+        reason = match (after[Int(reader)].draft, after[Int(other)].draft) {
+          (some((a, _)), some((b, _))) => if a.is_moon == b.is_moon { "dates" } else { "looks" }
+          else => "withdrawn"
+        }
+
+        news.push("APART {other.name} {reason}")
+      }
+      else => {}
+    }
+  }
+
+  news.sorted()
+}
+
+// Expects these lines to be the news under the next numbers. One revision's may come in any order.
+fn Desk.hear(edit self, lines: Str, news: [Text]) {
+  var heard = List<Text>()
+  for line in lines.lines() {
+    @notices.push("{line}\n")
+    words = line.words().list()
+    expect words[1] == "{@notices.size}"
+    heard.push("{words[0]} {words[2..].join(" ")}")
+  }
+
+  expect heard.sorted() == news
+}
+
+fn expect_unseen_again(designer: Designer, desk: Desk) {
+  close(designer.name)
+  expect come_back(designer.name, designer.name) == desk.notices[desk.seen..].join("")
+}
+
+// Takes the step on both the broker and the model, and returns the notices after its reply.
+fn act(edit desks: [Desk], actor: Designer, action: Action) -> Text {
+  edit desk = desks[Int(actor)]
+  match action {
+    :draft(design, due) => {
+      desk.draft = (design, due)
+      return after_ok(publish(actor.name, design.artwork, due.date))
+    }
+    :withdraw => {
+      desk.draft = none
+      return after_ok(send(actor.name, "WITHDRAW"))
+    }
+    :see(choice) => {
+      number = Int(choice) % (desk.notices.size + 2)
+      exists = number <= desk.notices.size
+      expect send(actor.name, "SEEN {number}")
+        == if exists { "OK\n" } else { "ERR no_such_notice\n" }
+      if exists { desk.seen = max(desk.seen, number) }
+    }
+    :reconnect => expect_unseen_again(actor, desk)
+    :cut_power => {
+      power_loss()
+      start([])
+      for designer in Designer.all { expect_unseen_again(designer, desks[Int(designer)]) }
+    }
+  }
+
+  ""
+}
+
+fn after_ok(reply: Str) -> Text {
+  reply.strip_prefix("OK\n") else panic("it was refused: {reply}")
+}
+
+test "every designer is sent just what a plain model sends them" (steps: Steps) {
+  with_server(() => {
+    var desks = Designer.all.map(_ => Desk {})
+    for designer in Designer.all { sign_in(designer.name) }
+
+    // The covers start out alike, so that even a few steps have something to change.
+    opening = Designer.all.map(designer => (designer, Action.draft(:plain_moon, :first)))
+    for (actor, action) in opening + steps {
+      before = copy desks
+      own_notices = act(edit desks, actor, action)
+      for reader in Designer.all {
+        lines = if reader == actor { copy own_notices } else { receive(reader.name) }
+        news = news_for(reader, before, desks)
+        desks[Int(reader)].hear(lines, news)
+
+        alike = Designer.all.filter_map(other => resemblance(desks, reader, other))
+        closest_first = alike.sorted_by(line => line.ends_with(" 311")).map(line => "{line}\n")
+        expect send(reader.name, "LIST") == "OK {alike.size}\n{closest_first.join("")}"
+      }
+    }
+  })
+}
