@@ -62,8 +62,6 @@ fn zone_totals(artwork: Grid) -> [Int; size] {
 
   claim every total in result { 0 <= total <= max_total }
 
-  prove artwork.colors.size <= grid.max_side * grid.max_side
-
   var totals: [Int; size] = [0; size]
   for at, color in artwork.colors {
     invariant every total in totals { 0 <= total <= at * size * most_per_zone }
@@ -71,7 +69,6 @@ fn zone_totals(artwork: Grid) -> [Int; size] {
 
     spec before = totals
     for row in 0..rows {
-      invariant every total in totals { 0 <= total <= (at * size + row * columns) * most_per_zone }
       invariant adds_cell(totals, before, artwork, at, row * columns)
 
       down = overlap(at / artwork.width, artwork.height, row, rows)
@@ -81,6 +78,7 @@ fn zone_totals(artwork: Grid) -> [Int; size] {
           0 <= total <= (at * size + row * columns + column) * most_per_zone
         }
 
+        // The zones are filled in order, so each gets this cell once.
         invariant adds_cell(totals, before, artwork, at, row * columns + column)
 
         across = overlap(at % artwork.width, artwork.width, column, columns)

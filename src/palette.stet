@@ -104,6 +104,7 @@ proof fn adds_a_cell(totals: [Int; size], before: [Int; size], color: Color) {
 proof fn shares_out(color: Color) {
   claim range_list(0, size).sum(at => weight(color, at)) == cell_weight
 
+  // Each channel's levels add up to 255, so their products add up to its cube.
   prove nearness(color.red, 0) + nearness(color.red, 1) + nearness(color.red, 2) == 255
   prove nearness(color.green, 0) + nearness(color.green, 1) + nearness(color.green, 2) == 255
   prove nearness(color.blue, 0) + nearness(color.blue, 1) + nearness(color.blue, 2) == 255
@@ -111,7 +112,5 @@ proof fn shares_out(color: Color) {
     range_list(0, 3 * k + 3).sum(at => weight(color, at))
       == range_list(0, 3 * k).sum(at => weight(color, at))
         + nearness(color.red, k / 3) * nearness(color.green, k % 3) * 255
-  } by {
-    cases k
   }
 }

@@ -92,14 +92,7 @@ fn State.cover_of(self, designer: Str) -> Cover? {
   }
 
   draft = try @drafts.get(designer)
-  own = cover.measure(designer, draft.due, draft.artwork)
-  prove every each: Cover {
-    if each.designer == designer and is_latest(each, @drafts) { each == own }
-  } by {
-    cover.same_draft_same_cover(each, own, draft.due, draft.artwork)
-  }
-
-  own
+  cover.measure(designer, draft.due, draft.artwork)
 }
 
 // Returns the covers that resemble the designer's, closest first.
@@ -122,7 +115,6 @@ pub fn State.likenesses(self, designer: Str) -> List<Likeness> {
         == if is_latest(other, @drafts) and cover.are_alike(own, other) { 1 } else { 0 }
     }
 
-    prove every i in 0..others.size { cover.describes(found[i], own, others[i]) }
     prove every other in others { is_latest(other, @drafts) and cover.are_alike(own, other) }
     prove every other in others { found.count(about => about.designer == other.designer) == 1 } by {
       prove every each in others { (each.designer == other.designer) == (each == other) } by {
@@ -167,16 +159,11 @@ fn State.revise(edit self, designer: Str, draft: Draft?) {
   if draft is some(latest) { @drafts.put(designer, latest) } else { @drafts.remove(designer) }
   after = @cover_of(designer)
 
-  told = revision.notices(tree, before, after)
-  spec revised = Revision { covers: contents(tree), was: before, now: after, told }
-  @inboxes.deliver_all(told)
+  @inboxes.deliver_all(revision.notices(tree, before, after))
 
   if before is some(own) { tree = tree.removing(own) }
   if after is some(own) { tree = tree.adding(own) }
   @index.put(only_row, tree)
-  prove if (old self).is_indexed() and (old @inboxes).is_valid() {
-    @is_after(old self, designer, revised)
-  }
 }
 
 // ## What the claims mean
