@@ -5,6 +5,7 @@
 - **How alike is alike, and how near is near?** The spec gives no numbers. We chose a distance of at most 5,000 out of 20,000, and at most 90 days, by looking at made-up covers. They should be tried on a real season. If they or the measures change while drafts are saved, no notice is sent for the pairs that this joins or parts.
 - **Is it news when a standing resemblance changes its qualities,** say from palette to layout? We take the spec at its word, and send nothing.
 - **Should drafts outlive a connection or a restart, and who may publish?** The spec is silent. Drafts and notices are saved, since a designer who is away still has to be warned, and designers sign in, so that nobody can replace another's draft.
+- **May a full inbox drop a notice that nobody has read?** Rule 6 says that notices aren't lost, but only the latest 2,000 unseen ones are kept. So one designer who publishes and withdraws a lookalike 1,000 times pushes out all the other notices of someone who is away. That designer gets `MISSED`, and `LIST` still shows every standing resemblance.
 
 ## Rules that must always hold
 1. The search finds exactly the covers that comparing every pair would find.

@@ -52,11 +52,26 @@ A refusal is `ERR word`. The connection stays open after `bad_date`, `bad_grid`,
 Two palettes differ by a whole number from 0 to 10,000, and so do two layouts. The distance is the sum. Two designers' covers are alike if their distance is at most 5,000 and they're due within 90 days of each other. A quality matches if it differs by at most 2,500. The search uses a vantage-point tree over both looks and dates.
 
 ## What's proved, and what isn't
-These are proved for any covers, once they've been measured:
+These are proved for any covers:
+- Measuring a grid never panics, and gives the palette and the layout that a plain formula does. Whether those capture how a cover looks is only tested, on examples.
 - The distance is the same whole number in both directions, and so are the verdict and the matching qualities. Lookalikes always have a quality that matches.
-- A search of the tree finds exactly the covers in it that comparing each one would find. Building the tree, adding a cover and removing one neither lose nor repeat any other.
-- Given the tree and a designer's old and new covers, the notices worked out are one to each designer for every resemblance that starts or ends, and no others. So a standing resemblance isn't announced again, and nobody is warned about their own cover or a book that's due far from theirs. An `ALIKE` has the other designer's name and date, and the right qualities and distance.
+- A search of the tree finds exactly the covers in it that comparing each one would find. It measures no more distances than there are covers and vantages in the branches that it can't rule out. That those are few, and that the tree stays shallow, is only tested.
 
-It's checked on every change that the tree has as many covers as there are drafts.
+These are proved for every change that the broker can make, including any that's added later:
+- The tree has each designer's latest cover once, and no other cover.
+- A revision gives each of the two designers one notice for every resemblance that starts or ends among the latest drafts. There are no other notices. So a standing resemblance isn't announced again, and nobody gets an `ALIKE` for their own cover or a book that's due far from theirs. An `ALIKE` has the other designer's name and date, and the right qualities and distance. An `APART` has the right reason.
+- Each notice goes into its reader's inbox once, under their next number. It stays there unchanged until it's marked `SEEN` or 2,000 later ones crowd it out. A seen notice never returns, and no number is used twice. That one revision can't bring more than 2,000 is only tested.
+- A change that's made for one designer can't replace or withdraw another's draft, or mark another's notices as seen. This is also checked at run time, on every change, as is that the tree has as many covers as there are drafts.
 
-The rest is only tested. That includes the measuring, that the tree is given each designer's latest draft (against a model that compares every pair), that it stays shallow, an `APART`'s reason, the inboxes, the protocol, signing in, and that confirmed drafts and their notices survive crashes and power failures. test/session.py runs the built broker with 2,000 of the largest grids.
+These are proved of each request, once it's been parsed:
+- A draft is accepted unless it would be the 2,001st, and then it's the designer's latest. `WITHDRAW` leaves them with none.
+- `SEEN` is refused only for a number past their last notice, and marks nothing past the number that it names.
+- `LIST` has each latest draft that resembles theirs once, closest first, and no others.
+- A connection reads only its own designer's inbox. Each read takes the waiting notices in order, from where the last one ended, and has the right count for `MISSED`. What it read is passed on to be sent before the connection waits again.
+
+The proofs stop here:
+- They take the store's word for its tables, and for saving a change whole or not at all. That confirmed drafts, notices and `SEEN`s survive crashes, power failures and a bad disk is only tested.
+- Those about notices start from inboxes that hold just their latest unseen notices. A new broker's do, and every change keeps them so, but inboxes that are read from disk aren't checked.
+- Parsing a request, the wording of replies and notices, and waking a connection for a new notice are only tested. So are signing in, that a change is made for the designer whose token was given, and the timeouts.
+
+The whole broker is tested against a plain model that compares every pair, through reconnections and power cuts. test/session.py runs the built broker with 2,000 of the largest grids.
