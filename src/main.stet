@@ -10,8 +10,13 @@ import server/config
 import server/listener
 import server/rules
 import server/saved_state
-import ./state { database }
+import ./inboxes { Inboxes }
+import ./state { database, State }
 import ./talk
+
+// Only a request can change a draft, or mark notices as seen.
+claim never uses State.revise except [talk.respond]
+claim never uses Inboxes.mark_seen except [talk.respond]
 
 data Options is cli.Cli {
   listen: net.Address,  // where designers connect

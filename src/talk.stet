@@ -6,9 +6,10 @@ import server/auth_throttle
 import server/config
 import server/listener
 import server/rules
+import server/saved_state
 import ./inboxes { Inboxes, NoSuchNotice }
 import ./protocol { BadRequest, Request }
-import ./state { database, Refusal }
+import ./state { database, Refusal, State }
 
 const max_hello_size = 512
 
@@ -28,6 +29,9 @@ pub fn handle_connection(edit connection: listener.Connection, tokens: config.To
   claim before respond(asker, _) {
     last sign_in returned some(caller) and asker.user == caller.user
   }
+
+  // It only acts on the request that it last parsed.
+  claim before respond(_, request) { last protocol.parse returned parsed and request == parsed }
 
   // Each backlog begins where the last one ended.
   claim before Inboxes.backlog(_, _, after) {
@@ -109,6 +113,26 @@ fn read_request(edit connection: listener.Connection, designer: Str, sent: Int) 
 
 // Each change is made for the caller, so that the store's rules know whose rows it may touch.
 fn respond(caller: VerifiedUser, request: Request) -> Text {
+  // It only makes the change that was asked for.
+  claim before State.publish(_, _, draft) { request is :publish(asked) and draft == asked }
+  claim before State.withdraw(_, _) { request is :withdraw }
+  claim before Inboxes.mark_seen(_, _, number) { request is :seen(asked) and number == asked }
+
+  // A change is only confirmed once it has been made and saved.
+  claim if succeeds and request is :publish(_) { State.publish returned _ }
+  claim if succeeds and request is :withdraw { State.withdraw returned _ }
+  claim if succeeds and request is :seen(_) { Inboxes.mark_seen returned _ }
+  claim if succeeds and request is not :list { saved_state.Database.change returned _ }
+
+  // A LIST is answered with all of the caller's own lookalikes.
+  claim if succeeds and request is :list {
+    last State.likenesses(_, designer) returned found
+      and designer == caller.user
+      and last protocol.listing(listed) returned lines
+      and listed == found
+      and result == lines
+  }
+
   by = rules.verified_user(caller)
   match request {
     :publish(draft) => database.change(by, (state, tx) => state.publish(tx.user_id, draft))
