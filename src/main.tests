@@ -264,6 +264,29 @@ test "whatever fails, a confirmed draft is kept, and sending it again announces 
   })
 }
 
+// The store may save changes that arrive together in one write, and roll them back together.
+test "whatever fails while designers publish at once, each hears of the others once" {
+  with_server(() => {
+    designers = ["ann", "bo", "cy"]
+    for designer in designers { sign_in(designer) }
+    replies = simulate(() => tasks.map(designers, designer => publish(designer, moon)))
+
+    // Only a draft that wasn't confirmed is sent again.
+    for i, designer in designers {
+      _ = come_back(designer, "{designer} again")
+      if not replies[i].contains("OK\n") { _ = after_ok(publish("{designer} again", moon)) }
+    }
+
+    for designer in designers {
+      others = designers.filter(other => other != designer)
+      likenesses = others.map(other => "{other} 2027-09-14 palette,layout 0")
+      var desk = Desk {}
+      desk.hear(come_back(designer, "{designer} later"), likenesses.map(each => "ALIKE {each}"))
+      expect send("{designer} later", "LIST") == "OK 2\n{likenesses.join("\n")}\n"
+    }
+  })
+}
+
 test "a designer who stops reading holds nobody up, and is told what their full inbox dropped" {
   with_server(() => {
     for designer in ["ann", "bo"] { sign_in(designer) }
