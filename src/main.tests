@@ -250,6 +250,7 @@ test "whatever fails, a confirmed draft is kept, and sending it again announces 
     for designer in ["ann", "bo"] { sign_in(designer) }
     _ = publish("ann", moon)
     reply = simulate(() => publish("bo", moon))
+    wait(10s)  // A slow save may outlast its connection.
 
     notice = "ALIKE 1 bo 2027-09-14 palette,layout 0\n"
     waiting = come_back("ann", "ann again")
@@ -264,6 +265,22 @@ test "whatever fails, a confirmed draft is kept, and sending it again announces 
   })
 }
 
+test "a draft whose designer hangs up during a slow save is announced once it's saved" {
+  with_server(() => {
+    for designer in ["ann", "bo"] { sign_in(designer) }
+    _ = publish("ann", moon)
+    set_disk_fault(:slow(5s))
+    expect write_bytes("bo", "DRAFT 2027-09-14 {moon}\n", 1s).bytes() == ""
+    close("bo")
+    expect send("ann", "LIST") == "OK 0\n"
+
+    wait(10s)
+    expect receive("ann") == "ALIKE 1 bo 2027-09-14 palette,layout 0\n"
+    expect send("ann", "LIST") == "OK 1\nbo 2027-09-14 palette,layout 0\n"
+    expect come_back("bo", "bo again") == "ALIKE 1 ann 2027-09-14 palette,layout 0\n"
+  })
+}
+
 // The store may save changes that arrive together in one write, and roll them back together.
 test "whatever fails while designers publish at once, each hears of the others once" {
   with_server(() => {
@@ -271,10 +288,13 @@ test "whatever fails while designers publish at once, each hears of the others o
     for designer in designers { sign_in(designer) }
     replies = simulate(() => tasks.map(designers, designer => publish(designer, moon)))
 
-    // Only a draft that wasn't confirmed is sent again.
+    // Only a draft that wasn't confirmed is sent again. A slow save's notices may precede the
+    // reply.
     for i, designer in designers {
       _ = come_back(designer, "{designer} again")
-      if not replies[i].contains("OK\n") { _ = after_ok(publish("{designer} again", moon)) }
+      if not replies[i].contains("OK\n") {
+        expect publish("{designer} again", moon).lines().has("OK")
+      }
     }
 
     for designer in designers {
