@@ -64,14 +64,15 @@ These are proved for every change that the broker can make, including any that's
 - A change that's made for one designer can't replace or withdraw another's draft, or mark another's notices as seen. This is also checked at run time, on every change, as is that the tree has as many covers as there are drafts.
 
 These are proved of each request, once it's been parsed:
-- A draft is accepted unless it would be the 2,001st, and then it's the designer's latest. `WITHDRAW` leaves them with none.
-- `SEEN` is refused only for a number past their last notice, and marks nothing past the number that it names.
+- It makes no change but the one that it asks for, and only succeeds once that's saved. Nothing but a `SEEN` marks a notice as seen.
+- A draft that's accepted is the designer's latest, and there's room for it unless it would be the 2,001st. `WITHDRAW` leaves them with none.
+- `SEEN` takes any number up to their last notice, and marks nothing past the number that it names.
 - `LIST` has each latest draft that resembles theirs once, closest first, and no others.
 - A connection reads only its own designer's inbox. Each read takes the waiting notices in order, from where the last one ended, and has the right count for `MISSED`. What it read is passed on to be sent before the connection waits again.
 
 The proofs stop here:
-- They take the store's word for its tables, and for saving a change whole or not at all. That confirmed drafts, notices and `SEEN`s survive crashes, power failures and a bad disk is only tested.
+- They take the store's word for its tables, and for saving a change whole or not at all. It may refuse any change, as when the disk is full, so it's only tested that good requests succeed. That confirmed drafts, notices and `SEEN`s survive crashes, power failures and a bad disk is only tested.
 - Those about notices start from inboxes that hold just their latest unseen notices. A new broker's do, and every change keeps them so, but inboxes that are read from disk aren't checked.
-- Parsing a request, the wording of replies and notices, and waking a connection for a new notice are only tested. So are signing in, that a change is made for the designer whose token was given, and the timeouts.
+- Parsing a request, choosing between `OK` and `ERR`, and the wording of replies and notices are only tested. So are waking a connection for a new notice, that it reads the newest saved state, signing in, that a change is made for the designer whose token was given, and the timeouts.
 
 The whole broker is tested against a plain model that compares every pair, through reconnections and power cuts. test/session.py runs the built broker with 2,000 of the largest grids.
