@@ -2,10 +2,14 @@
 
 ## Open questions
 - **Does a designer work on several books at once?** The spec says that "the latest draft" is the subscription, so each designer has one draft, and a new one replaces it. Someone with two books needs two names.
-- **How alike is alike, and how near is near?** The spec gives no numbers. We chose a distance of at most 5,000 out of 20,000, and at most 90 days, by looking at made-up covers. They should be tried on a real season. If they or the measures change while drafts are saved, no notice is sent for the pairs that this joins or parts.
+- **How alike is alike, and how near is near?** The spec gives no numbers. We chose a distance of at most 5,000 out of 20,000, and at most 90 days, by looking at made-up covers. They should be tried on a real season. Covers that are plain, or have only a fine pattern, all match in layout. So plain white and plain pale yellow are alike, and fine upright stripes are at distance 0 from fine level ones.
+- **Should designers hear when a change to those numbers joins or parts their covers?** Today they don't, so they may get an `APART` with no `ALIKE` before it. Tune the numbers before real drafts are saved, or have everyone check `LIST` afterward. Announcing it would take saving who was told what.
 - **Is it news when a standing resemblance changes its qualities,** say from palette to layout? We take the spec at its word, and send nothing.
 - **Should drafts outlive a connection or a restart, and who may publish?** The spec is silent. Drafts and notices are saved, since a designer who is away still has to be warned, and designers sign in, so that nobody can replace another's draft.
-- **May a full inbox drop a notice that nobody has read?** Rule 6 says that notices aren't lost, but only the latest 2,000 unseen ones are kept. So one designer who publishes and withdraws a lookalike 1,000 times pushes out all the other notices of someone who is away. That designer gets `MISSED`, and `LIST` still shows every standing resemblance.
+- **May a full inbox drop a notice that nobody has read?** Rule 6 says that notices aren't lost, but only the latest 2,000 unseen ones are kept. So one designer who publishes and withdraws a lookalike 1,000 times pushes out all the other notices of someone who is away. That designer gets `MISSED`, and `LIST` still shows every standing resemblance. It takes under a second. The alternative is to drop first the pairs of `ALIKE` and `APART` that cancel out, which leaves gaps in the numbers.
+- **May a draft from a dropped connection replace a newer one?** Say that a client sends two drafts without waiting, hangs up, and at once publishes a third on a new connection. The second may be saved last, though only the third was confirmed, and nobody is told. That strains rule 6, but the broker can't tell it from a designer with two devices. The alternatives are one publishing connection for each designer, or a revision number in `DRAFT`.
+- **How many connections may one designer hold?** There's no limit, and they may be silent forever. So one client that leaks connections can take all that the broker has, and then everyone gets `try_later`. The alternative is a limit that closes a designer's oldest.
+- **When should a draft go away by itself?** Today it never does, even once its book is out or its designer is removed from the file. It still raises notices, and takes one of the 2,000 places, a number that we chose. The alternative is to withdraw such drafts at startup.
 
 ## Rules that must always hold
 1. The search finds exactly the covers that comparing every pair would find.
@@ -23,5 +27,4 @@
 - The designers file is read at startup, and its middle column is ignored. Removing someone from it leaves their draft standing, so withdraw that first.
 - Commands are in capitals, and a blank line is an unknown command.
 - A connection has 60 seconds to begin its `HELLO`, and 30 to finish a line. After signing in it may be silent forever, but it's closed if it leaves its output blocked for 60 seconds.
-- A cover that's nearly plain has almost no layout, so any two such covers match in layout.
-- While the disk is full, the broker still starts, lists and sends saved notices, but a change gets `ERR down`.
+- While the disk is full, the broker still starts, lists and sends saved notices, but a change gets `ERR down`. While memory is short, so does a `DRAFT` or a `WITHDRAW` that adds data, and `SEEN` frees some.

@@ -43,7 +43,7 @@ Notices arrive between replies. Drafts and notices are saved, so you can disconn
 | `APART number designer reason` | It no longer does. The reason is `looks`, `dates` or `withdrawn`. |
 | `MISSED count` | Only your latest 2,000 unseen notices are kept, and this many were dropped. `LIST` shows where things stand. |
 
-A refusal is `ERR word`. The connection stays open after `bad_date`, `bad_grid`, `bad_number`, `no_such_notice` and `too_many_drafts` (there's room for 2,000). It closes after `hello_first`, `bad_token`, `try_later`, `unknown_command`, `too_long` and `down`. After `down` or no reply, a change may or may not have been saved, and it's safe to send it again.
+A refusal is `ERR word`. The connection stays open after `bad_date`, `bad_grid`, `bad_number`, `no_such_notice` and `too_many_drafts` (there's room for 2,000). It closes after `hello_first`, `bad_token`, `try_later`, `unknown_command`, `too_long` and `down`. After `down` or no reply, a change may or may not have been saved, and it's safe to send it again. But wait for each reply before you send another change: one that's still queued on a dropped connection may be saved after a newer one.
 
 ## What counts as alike
 - **Palette** is how much of the cover is near each of 27 reference colors.
