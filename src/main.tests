@@ -354,6 +354,43 @@ test "a connection is closed once its output has been blocked for 60 seconds, an
   })
 }
 
+// ## A designer's older connections
+
+const moon_draft = "DRAFT 2027-09-14 102040,f0e0c0 102040,102040 102040,102040"
+const sun_draft = "DRAFT 2027-09-14 c02000 c02000 ffd040"
+const sea_draft = "DRAFT 2027-09-14 ffffff 00a0a0 004040"
+const like_bo = "bo 2027-09-14 palette,layout 0\n"
+const like_ann = "ann 2027-09-14 palette,layout 0\n"
+
+// Bo has published the moon, and then ann has signed in on A1, A2 and so on.
+fn with_ann_on(connections: Int, scenario: fn()) {
+  with_server(() => {
+    sign_in("bo")
+    expect send("bo", moon_draft) == "OK\n"
+    for i in 1..=connections { expect come_back("ann", "A{i}") == "" }
+    scenario()
+  })
+}
+
+test "drafts that were left waiting on a dropped connection don't replace a confirmed one" {
+  delay = each(0s, 5ms, 2s)
+  with_ann_on(1, () => {
+    if delay > 0s { set_disk_fault(:slow(delay)) }
+    _ = write_bytes("A1", "{sun_draft}\n{sea_draft}\n", 0s)
+    close("A1")
+    expect come_back("ann", "A2") == ""
+    expect send("A2", moon_draft) == "OK\nALIKE 1 {like_bo}"
+
+    wait(10s)
+    expect send("A2", "LIST") == "OK 1\n{like_bo}"
+    expect receive("bo") == "ALIKE 1 {like_ann}"
+
+    start([])
+    expect come_back("ann", "A3") == "ALIKE 1 {like_bo}"
+    expect send("A3", "LIST") == "OK 1\n{like_bo}"
+  })
+}
+
 // ## The whole broker against a plain model
 
 type Designer = ann | bo | cy
