@@ -1,4 +1,5 @@
 // These tests run the real main on a simulated network, disk and clock.
+import random
 import tasks
 import server/scenarios {
   checkpoint, close, kill, power_loss, send_sigterm, set_disk_fault, start, wait, write_bytes,
@@ -391,6 +392,27 @@ test "drafts that were left waiting on a dropped connection don't replace a conf
   })
 }
 
+// The older connections send their changes before the newest does, at the same time, and afterward.
+test "whatever fails, nothing from an earlier connection undoes a confirmed change" {
+  (change, undoing, listing) = each(
+    (moon_draft, "{sun_draft}\nWITHDRAW\n", "OK 1\n{like_ann}"),
+    ("WITHDRAW", "{moon_draft}\n{moon_draft}\n", "OK 0\n"),
+  )
+
+  with_ann_on(4, () => {
+    reply = simulate(() => {
+      _ = write_bytes("A1", undoing, 0s)
+      close("A1")
+      tasks.all(() => send("A4", change), () => write_bytes("A2", undoing, 10s)).0
+    })
+
+    _ = write_bytes("A3", undoing, 10s)
+    wait(10s)  // A slow save may outlast its connection.
+    _ = come_back("bo", "bo again")
+    if reply.lines().has("OK") { expect send("bo again", "LIST") == listing }
+  })
+}
+
 // ## The whole broker against a plain model
 
 type Designer = ann | bo | cy
@@ -515,6 +537,90 @@ test "every designer is sent just what a plain model sends them" (steps: Steps) 
         alike = Designer.all.filter_map(other => resemblance(desks, reader, other))
         closest_first = alike.sorted_by(line => line.ends_with(" 311")).map(line => "{line}\n")
         expect send(reader.name, "LIST") == "OK {alike.size}\n{closest_first.join("")}"
+      }
+    }
+  })
+}
+
+// ## Several connections for each designer, against a plain model
+
+data Link { name: Text, owner: Designer, is_superseded: Bool = false }
+
+// `links` has the open connections, in the order that they signed in.
+data Office { desks: List<Desk>, links: List<Link> = [], sign_ins: Int = 0 }
+
+const colleagues: List<Designer> = [:ann, :bo]
+
+fn Office.connect(edit self, owner: Designer) {
+  @sign_ins += 1
+  name = "{owner.name} {@sign_ins}"
+  desk = @desks[Int(owner)]
+  expect come_back(owner.name, name) == desk.notices[desk.seen..].join("")
+  @links.push(Link { name, owner })
+}
+
+fn Office.revise(edit self, at: Int, design: Design?) {
+  Link { name, owner, is_superseded } = copy @links[at]
+  line = if design is some(new) { "DRAFT 2027-09-14 {new.artwork}" } else { "WITHDRAW" }
+  if is_superseded {
+    _ = @links.remove(at)
+    return expect_closed(name, "{line}\n", "superseded")
+  }
+
+  for edit earlier in @links[..at] {
+    if earlier.owner == owner { earlier.is_superseded = true }
+  }
+
+  before = copy @desks
+  @desks[Int(owner)].draft = design.map(new => (new, Due.first))
+  own_notices = after_ok(send(name, line))
+  for reader in colleagues {
+    heard = @links
+      .filter(link => link.owner == reader)
+      .map(link => if link.name == name { copy own_notices } else { receive(link.name) })
+    news = news_for(reader, before, @desks)
+    @desks[Int(reader)].hear(heard[0], news)
+    expect heard.all(lines => lines == heard[0])
+  }
+}
+
+fn Office.make_move(edit self, edit rng: random.Rng) {
+  at = rng.below(@links.size)
+  Link { name, owner, .. } = copy @links[at]
+  match rng.below(40) {
+    0..=8 => @revise(at, rng.choice(Design.all))
+    9..=12 => @revise(at, none)
+    13..=15 => expect send(name, "DRAFT 2027-02-30 102040") == "ERR bad_date\n"
+    16..=18 => {
+      edit desk = @desks[Int(owner)]
+      desk.seen = desk.notices.size
+      expect send(name, "SEEN {desk.seen}") == "OK\n"
+    }
+    19..=21 => close(@links.remove(at).name)
+    22 => {
+      start([])
+      @links.clear()
+    }
+    else => @connect(owner)
+  }
+}
+
+test "each of a designer's connections is treated just as a plain model treats it" {
+  var rng = random.new(each(1, 2, 3))
+  with_server(() => {
+    var office = Office { desks: Designer.all.map(_ => Desk {}) }
+    for _ in 0..150 {
+      for owner in colleagues {
+        if office.links.all(link => link.owner != owner) { office.connect(owner) }
+      }
+
+      office.make_move(edit rng)
+
+      // Each connection is still open, has been sent nothing more, and may list.
+      for link in office.links {
+        alike = colleagues.filter_map(other => resemblance(office.desks, link.owner, other))
+        lines = alike.map(line => "{line}\n").join("")
+        expect send(link.name, "LIST") == "OK {alike.size}\n{lines}"
       }
     }
   })
