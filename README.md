@@ -43,7 +43,12 @@ Notices arrive between replies. Drafts and notices are saved, so you can disconn
 | `APART number designer reason` | It no longer does. The reason is `looks`, `dates` or `withdrawn`. |
 | `MISSED count` | Only your latest 2,000 unseen notices are kept, and this many were dropped. `LIST` shows where things stand. |
 
-A refusal is `ERR word`. The connection stays open after `bad_date`, `bad_grid`, `bad_number`, `no_such_notice` and `too_many_drafts` (there's room for 2,000). It closes after `hello_first`, `bad_token`, `try_later`, `unknown_command`, `too_long` and `down`. After `down` or no reply, a change may or may not have been saved, and it's safe to send it again. But wait for each reply before you send another change: one that's still queued on a dropped connection may be saved after a newer one.
+A refusal is `ERR word`. The connection stays open after `bad_date`, `bad_grid`, `bad_number`, `no_such_notice` and `too_many_drafts` (there's room for 2,000). It closes after `hello_first`, `bad_token`, `try_later`, `unknown_command`, `too_long`, `superseded` and `down`. After `down` or no reply, a change may or may not have been saved, and it's safe to send it again.
+
+### Several connections
+Your connections are ordered by when they signed in. Once a `DRAFT` or a `WITHDRAW` from one of them is accepted, even one that changes nothing, those that signed in before it are superseded. A well-formed `DRAFT` or `WITHDRAW` on a superseded connection gets `ERR superseded`, changes nothing and closes it, even if it was sent earlier and was still waiting its turn. Until then that connection still gets notices, and may use `LIST` and `SEEN`. Signing in, `LIST`, `SEEN` and refused requests supersede nothing, and a new connection can always publish.
+
+The order is that of signing in, and not of connecting or sending. So wait for the reply to `HELLO` before you send a change or open another connection. Otherwise a connection that you've dropped may sign in after its replacement, and count as the newer one.
 
 ## What counts as alike
 - **Palette** is how much of the cover is near each of 27 reference colors.
@@ -62,10 +67,12 @@ These are proved for every change that the broker can make, including any that's
 - A revision gives each of the two designers one notice for every resemblance that starts or ends among the latest drafts. There are no other notices. So a standing resemblance isn't announced again, and nobody gets an `ALIKE` for their own cover or a book that's due far from theirs. An `ALIKE` has the other designer's name and date, and the right qualities and distance. An `APART` has the right reason.
 - Each notice goes into its reader's inbox once, under their next number. It stays there unchanged until it's marked `SEEN` or 2,000 later ones crowd it out. A seen notice never returns, and no number is used twice. That one revision can't bring more than 2,000 is only tested.
 - A change that's made for one designer can't replace or withdraw another's draft, or mark another's notices as seen. This is also checked at run time, on every change, as is that the tree has as many covers as there are drafts.
+- A superseded connection stays superseded, and a change that's made for one designer supersedes none of another's connections.
 
 These are proved of each request, once it's been parsed:
 - It makes no change but the one that it asks for, and only succeeds once that's saved. Nothing but a `SEEN` marks a notice as seen.
 - A draft that's accepted is the designer's latest, and there's room for it unless it would be the 2,001st. `WITHDRAW` leaves them with none.
+- A `DRAFT` or a `WITHDRAW` that's accepted supersedes just the designer's connections that signed in earlier. One from a superseded connection is refused and changes nothing. A connection keeps its place in that order, but that it takes its place before `HELLO` is answered, and that the order begins again at a restart, is only tested.
 - `SEEN` takes any number up to their last notice, and marks nothing past the number that it names.
 - `LIST` has each latest draft that resembles theirs once, closest first, and no others.
 - A connection reads only its own designer's inbox. Each read takes the waiting notices in order, from where the last one ended, and has the right count for `MISSED`. What it read is passed on to be sent before the connection waits again.
@@ -75,4 +82,4 @@ The proofs stop here:
 - Those about notices start from inboxes that hold just their latest unseen notices. A new broker's do, and every change keeps them so, but inboxes that are read from disk aren't checked.
 - Parsing a request, choosing between `OK` and `ERR`, and the wording of replies and notices are only tested. So are waking a connection for a new notice, that it reads the newest saved state, signing in, that a change is made for the designer whose token was given, and the timeouts.
 
-The whole broker is tested against a plain model that compares every pair, through reconnections and power cuts. test/session.py runs the built broker with 2,000 of the largest grids.
+The whole broker is tested against a plain model that compares every pair, through reconnections and power cuts, and with several connections for each designer. test/session.py runs the built broker with 2,000 of the largest grids.

@@ -11,6 +11,7 @@ import server/listener
 import server/rules
 import server/saved_state
 import ./inboxes { Inboxes }
+import ./roster
 import ./state { database, State }
 import ./talk
 
@@ -40,7 +41,7 @@ fn main() {
   system.private_file_modes()  // so that this machine's other users can't read the drafts
   options = cli.read<Options>("lookalike")
   tokens = config.tokens_from_file(options.designers.path())
-  with saved_state.Store = database.open_in(options.data.path()) {
+  with saved_state.Store = database.open_in(options.data.path()), roster.Roster = roster.new() {
     // A full disk refuses even this change, but designers can still read.
     database.change(rules.no_caller(), (state, _) => state.keep_index()) catch e {
       Log.line("searches will be slow until a draft is saved: {e}")

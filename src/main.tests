@@ -386,9 +386,99 @@ test "drafts that were left waiting on a dropped connection don't replace a conf
     expect send("A2", "LIST") == "OK 1\n{like_bo}"
     expect receive("bo") == "ALIKE 1 {like_ann}"
 
+    set_disk_fault(:ok)
     start([])
     expect come_back("ann", "A3") == "ALIKE 1 {like_bo}"
     expect send("A3", "LIST") == "OK 1\n{like_bo}"
+  })
+}
+
+test "a superseded connection hears, lists and marks notices, until it tries to publish" {
+  with_ann_on(2, () => {
+    expect send("A2", moon_draft) == "OK\nALIKE 1 {like_bo}"
+    expect receive("A1") == "ALIKE 1 {like_bo}"
+    expect send("A1", "LIST") == "OK 1\n{like_bo}"
+    expect send("A1", "SEEN 1") == "OK\n"
+    expect_closed("A1", "{sun_draft}\n", "superseded")
+    expect receive("A2") == ""
+    expect receive("bo") == "ALIKE 1 {like_ann}"
+  })
+}
+
+test "only an accepted change supersedes, and that outlasts its connection" {
+  with_ann_on(2, () => {
+    expect send("A2", "LIST") == "OK 0\n"
+    expect send("A2", "DRAFT 2027-02-30 102040") == "ERR bad_date\n"
+    expect send("A1", moon_draft) == "OK\nALIKE 1 {like_bo}"
+    expect receive("A2") == "ALIKE 1 {like_bo}"
+    expect send("A2", sun_draft) == "OK\nAPART 2 bo looks\n"
+    expect receive("bo") == "ALIKE 1 {like_ann}APART 2 ann looks\n"
+    close("A2")
+    expect receive("A1") == "APART 2 bo looks\n"
+    expect_closed("A1", "WITHDRAW\n", "superseded")
+  })
+}
+
+test "a WITHDRAW with no draft supersedes, but not a later connection or another designer's" {
+  with_ann_on(2, () => {
+    expect send("A2", "WITHDRAW") == "OK\n"
+    expect send("A1", "DRAFT 2027-02-30 102040") == "ERR bad_date\n"
+    expect_closed("A1", "{moon_draft}\n", "superseded")
+    expect receive("bo") == ""
+
+    expect come_back("ann", "A3") == ""
+    expect send("A3", moon_draft) == "OK\nALIKE 1 {like_bo}"
+    expect receive("bo") == "ALIKE 1 {like_ann}"
+    expect send("bo", sun_draft) == "OK\nAPART 2 ann looks\n"
+    expect receive("A3") == "APART 2 bo looks\n"
+  })
+}
+
+test "a WITHDRAW with no draft still succeeds on a full disk, and supersedes" {
+  with_ann_on(2, () => {
+    set_disk_fault(:full)
+    expect_closed("bo", "{sun_draft}\n", "down")
+    expect send("A2", "WITHDRAW") == "OK\n"
+    expect_closed("A1", "WITHDRAW\n", "superseded")
+  })
+}
+
+test "a draft that's the same as before supersedes, and after a restart any connection may publish" {
+  with_ann_on(2, () => {
+    for connection in ["A1", "A2"] { expect send(connection, sun_draft) == "OK\n" }
+    expect_closed("A1", "{sea_draft}\n", "superseded")
+
+    kill()
+    start([])
+    expect come_back("ann", "A3") == ""
+    expect send("A3", moon_draft) == "OK\nALIKE 1 {like_bo}"
+  })
+}
+
+test "a change that a bad disk refuses supersedes nothing, and revives nothing" {
+  fault = each<scenarios.DiskFault>(:full, :error)
+  accepted = each(sun_draft, "WITHDRAW")  // With no draft, a WITHDRAW writes nothing to the disk.
+  with_ann_on(5, () => {
+    expect send("A3", accepted) == "OK\n"
+    set_disk_fault(fault)
+    replies = simulate(only: [], () => tasks.map(["A5", "A4"], name => send(name, moon_draft)))
+    expect replies == ["ERR down\n", "ERR down\n"]
+    expect_closed("A1", "{moon_draft}\n", "superseded")
+
+    set_disk_fault(:ok)
+    wait(10s)
+    expect_closed("A2", "{moon_draft}\n", "superseded")
+    expect send("A3", sea_draft) == "OK\n"
+  })
+}
+
+// Ann's WITHDRAW writes nothing itself, but it may be rolled back along with bo's draft.
+test "whatever fails in another designer's save, a confirmed WITHDRAW supersedes" {
+  with_ann_on(2, () => {
+    (_, reply) =
+      simulate(() => tasks.all(() => send("bo", sun_draft), () => send("A2", "WITHDRAW")))
+    wait(10s)
+    if reply == "OK\n" { expect not send("A1", sea_draft).contains("OK") }
   })
 }
 

@@ -12,7 +12,7 @@ pub const max_drafts = 2_000
 const only_row = 0
 
 pub data Draft { due: time.Date, artwork: Grid }
-pub type Refusal = too_many_drafts
+pub type Refusal = superseded | too_many_drafts
 
 pub type State {
   pub inboxes: Inboxes = Inboxes.new(),
@@ -21,6 +21,11 @@ pub type State {
   // The one row here has the cover of each draft. It isn't saved, but as a table it's rolled back
   // along with the drafts if a change fails.
   index: store.Table<Int, Tree, store.Unsaved> = store.Table(),
+
+  // By designer, the roster's number for the connection that made their latest revision. Only here
+  // is it tested and set in the order that changes are saved. It mustn't be saved itself, since the
+  // numbers begin again at each start.
+  revisers: store.Table<Text, Int, store.Unsaved> = store.Table(),
 }
 
 pub State is store.Tables
@@ -53,6 +58,8 @@ pub State is saved_state.Stored {
       proved require if before.is_indexed() and before.inboxes.is_valid() {
         after.has_no_news_since(before) or after.announces_revision(before, tx.user_id)
       }
+
+      proved require after.keeps_superseded(before, tx.user_id)
     }
   }
 }
@@ -130,29 +137,52 @@ pub fn State.likenesses(self, designer: Str) -> List<Likeness> {
   found.sorted_by(likeness => (likeness.distance, likeness.designer[..]))
 }
 
-// Makes this the designer's latest draft.
-pub fn State.publish(edit self, designer: Str, draft: Draft) {
-  claim fails == (old @drafts.size() >= 2_000 and (old @drafts).row(designer) is none)
-  claim if succeeds { identical(@drafts.row(designer), some(draft)) }
+// Makes this the designer's latest draft. `from` is the number of the connection that sent it.
+pub fn State.publish(edit self, designer: Str, from: Int, draft: Draft) {
+  claim if (old self).is_superseded(designer, from) {
+    fails Refusal.superseded
+  } else if old @drafts.size() >= 2_000 and (old @drafts).row(designer) is none {
+    fails Refusal.too_many_drafts
+  } else {
+    succeeds
+  }
 
+  claim if fails { identical(self, old self) }
+  claim if succeeds { identical(@drafts.row(designer), some(draft)) }
+  claim if succeeds { @revisers.row(designer) == from }
+
+  @refuse_superseded(designer, from)
   if @drafts.size() >= max_drafts and not @drafts.has(designer) { fail Refusal.too_many_drafts }
-  @revise(designer, draft)
+  @revise(designer, from, draft)
 }
 
 // Removes the designer's draft, if they have one.
-pub fn State.withdraw(edit self, designer: Str) {
-  claim @drafts.row(designer) is none
+pub fn State.withdraw(edit self, designer: Str, from: Int) {
+  claim if (old self).is_superseded(designer, from) { fails Refusal.superseded } else { succeeds }
+  claim if fails { identical(self, old self) }
+  claim if succeeds {
+    @drafts.row(designer) is none and @revisers.row(designer) == from
+  }
 
-  @revise(designer, none)
+  @refuse_superseded(designer, from)
+  @revise(designer, from, none)
+}
+
+pub fn State.refuse_superseded(self, designer: Str, from: Int) {
+  if @revisers.get(designer) is some(latest) and from < latest { fail Refusal.superseded }
 }
 
 // The draft and its notices are saved in one change, so a crash can't keep one without the other.
-fn State.revise(edit self, designer: Str, draft: Draft?) {
+fn State.revise(edit self, designer: Str, from: Int, draft: Draft?) {
+  proved require not @is_superseded(designer, from)
+  claim @revisers.row(designer) == from and @revisers.differs_only_at(old @revisers, designer)
   claim identical(@drafts.row(designer), draft) and @drafts.differs_only_at(old @drafts, designer)
   claim if (old self).is_indexed() { @is_indexed() }
   claim if (old self).is_indexed() and (old @inboxes).is_valid() {
     @announces_revision(old self, designer)
   }
+
+  @revisers.put(designer, from)
 
   var tree = @tree()
   before = @cover_of(designer)
@@ -207,6 +237,21 @@ spec fn lists_lookalikes(listed: [Likeness], own: Cover, drafts: Drafts) -> Bool
           and cover.are_alike(own, other)
           and cover.describes(about, own, other)
       }
+    }
+}
+
+// A revision has been accepted from a connection of theirs that signed in after this one.
+spec fn State.is_superseded(self, designer: Str, connection: Int) -> Bool {
+  @revisers.row(designer) is some(latest) and connection < latest
+}
+
+// A superseded connection stays so, and only the designer's own can have become so.
+spec fn State.keeps_superseded(self, before: State, designer: Str) -> Bool {
+  (every other: Text {
+    other == designer or @revisers.row(other) == before.revisers.row(other)
+  })
+    and every connection: Int {
+      if before.is_superseded(designer, connection) { @is_superseded(designer, connection) }
     }
 }
 

@@ -48,11 +48,11 @@ test "what designers have heard is what comparing every pair finds, and nothing 
   for step in 0..300 {
     designer = designers[rng.below(designers.size)]
     if rng.below(6) == 0 {
-      state.withdraw(designer)
+      state.withdraw(designer, 1)
       latest.swap_remove(designer)
     } else {
       draft = random_draft(edit rng)
-      state.publish(designer, draft)
+      state.publish(designer, 1, draft)
       latest[designer] = cover.measure(designer, draft.due, draft.artwork)
     }
 
@@ -73,12 +73,20 @@ fn plain_draft(day: Int) -> Draft {
 
 test "a full broker takes revisions, but no new designer until one withdraws" {
   var state = State {}
-  for i in 0..max_drafts { state.publish("{i}", plain_draft(100 * i)) }
-  expect state.publish("late", plain_draft(0)) fails :too_many_drafts
-  state.publish("0", plain_draft(1))
-  state.withdraw("1")
-  state.publish("late", plain_draft(0))
+  for i in 0..max_drafts { state.publish("{i}", 1, plain_draft(100 * i)) }
+  expect state.publish("late", 1, plain_draft(0)) fails :too_many_drafts
+  state.publish("0", 1, plain_draft(1))
+  state.withdraw("1", 1)
+  state.publish("late", 1, plain_draft(0))
   expect state.likenesses("late").size == 1
+}
+
+test "a draft that a full broker refuses supersedes nothing, and being superseded comes first" {
+  var state = State {}
+  for i in 0..max_drafts { state.publish("{i}", 1, plain_draft(100 * i)) }
+  expect state.publish("late", 3, plain_draft(0)) fails :too_many_drafts
+  state.withdraw("late", 2)
+  expect state.publish("late", 1, plain_draft(0)) fails :superseded
 }
 
 test "an inbox has room for all that one revision can bring" {
@@ -88,7 +96,7 @@ test "an inbox has room for all that one revision can bring" {
 // Returns the rule that the caller would break by this change, while ann and bo have a notice each.
 fn broken_rule(caller: Str, change: fn(edit State)) -> Text? {
   var before = State {}
-  for designer in ["ann", "bo"] { before.publish(designer, plain_draft(0)) }
+  for designer in ["ann", "bo"] { before.publish(designer, 1, plain_draft(0)) }
   var after = copy before, tx = saved_state.fake_tx(caller, Moment.epoch())
   change(edit after)
   saved_state.run_rules(before, after, edit tx)
@@ -103,7 +111,7 @@ test "a change that leaves a draft out of the index is refused" {
 test "a change to someone else's draft is refused" {
   caller = each("ann", "bo", "")
   draft = each(some(plain_draft(1)), none)
-  expect broken_rule(caller, (edit state) => state.revise("ann", draft))
+  expect broken_rule(caller, (edit state) => state.revise("ann", 1, draft))
     == if caller == "ann" {
       none
     } else {

@@ -9,6 +9,7 @@ import server/rules
 import server/saved_state
 import ./inboxes { Inboxes, NoSuchNotice }
 import ./protocol { BadRequest, Request }
+import ./roster { Roster }
 import ./state { database, Refusal, State }
 
 const max_hello_size = 512
@@ -26,12 +27,16 @@ pub fn handle_connection(edit connection: listener.Connection, tokens: config.To
     last sign_in returned some(caller) and reader == caller.user
   }
 
-  claim before respond(asker, _) {
+  claim before respond(asker, _, _) {
     last sign_in returned some(caller) and asker.user == caller.user
   }
 
   // It only acts on the request that it last parsed.
-  claim before respond(_, request) { last protocol.parse returned parsed and request == parsed }
+  claim before respond(_, _, request) { last protocol.parse returned parsed and request == parsed }
+
+  // It keeps the number that it got when it signed in.
+  claim Roster.join.calls.size <= 1
+  claim before respond(_, number, _) { last Roster.join returned given and number == given }
 
   // Each backlog begins where the last one ended.
   claim before Inboxes.backlog(_, _, after) {
@@ -53,6 +58,10 @@ pub fn handle_connection(edit connection: listener.Connection, tokens: config.To
 
   caller = sign_in(edit connection, tokens) else return
   designer = caller.user
+
+  // This comes before the reply, so a client that waits for it knows its connections' order.
+  number = Roster.join()
+  connection.send("OK {designer}\n")
   connection.idle_timeout = forever  // A designer may only listen. TCP keepalive drops a dead one.
   var sent = 0
   loop {
@@ -61,11 +70,12 @@ pub fn handle_connection(edit connection: listener.Connection, tokens: config.To
     sent = backlog.latest
 
     line = read_request(edit connection, designer, sent) else continue
-    reply = respond(caller, protocol.parse(line)) catch e {
+    reply = respond(caller, number, protocol.parse(line)) catch e {
       match e {
         // The client may be speaking another protocol, so its later lines mustn't run as commands.
         BadRequest(:unknown_command) => return connection.send("ERR unknown_command\n")
         BadRequest(reason) => "ERR {reason.name}\n"
+        Refusal(:superseded) => return connection.send("ERR superseded\n")
         Refusal(reason) => "ERR {reason.name}\n"
         NoSuchNotice(_) => "ERR no_such_notice\n"
         error.Error(failure) => {
@@ -79,7 +89,7 @@ pub fn handle_connection(edit connection: listener.Connection, tokens: config.To
   }
 }
 
-// Answers the first line, and returns the designer if it has their token.
+// Returns the designer if the first line has their token, and otherwise refuses it.
 fn sign_in(edit connection: listener.Connection, tokens: config.Tokens) -> VerifiedUser? {
   connection.mark_idle()
   token = protocol.parse_hello(connection.read_line(max_hello_size)) else {
@@ -88,10 +98,9 @@ fn sign_in(edit connection: listener.Connection, tokens: config.Tokens) -> Verif
   }
 
   match auth_throttle.verify_token_text(connection.socket, token, tokens) {
-    :valid(designer) => {
+    :valid(_) => {
       // The throttle only returns a name, and a change's caller has to come from a proof.
       identity = auth.verify_token_text(token, tokens) else panic("the token was just accepted")
-      connection.send("OK {designer}\n")
       return identity.with_stamp("")
     }
     :invalid => connection.send("ERR bad_token\n")
@@ -112,10 +121,13 @@ fn read_request(edit connection: listener.Connection, designer: Str, sent: Int) 
 }
 
 // Each change is made for the caller, so that the store's rules know whose rows it may touch.
-fn respond(caller: VerifiedUser, request: Request) -> Text {
+fn respond(caller: VerifiedUser, connection_number: Int, request: Request) -> Text {
   // It only makes the change that was asked for.
-  claim before State.publish(_, _, draft) { request is :publish(asked) and draft == asked }
-  claim before State.withdraw(_, _) { request is :withdraw }
+  claim before State.publish(_, _, from, draft) {
+    request is :publish(asked) and draft == asked and from == connection_number
+  }
+
+  claim before State.withdraw(_, _, from) { request is :withdraw and from == connection_number }
   claim before Inboxes.mark_seen(_, _, number) { request is :seen(asked) and number == asked }
 
   // A change is only confirmed once it has been made and saved.
@@ -133,10 +145,17 @@ fn respond(caller: VerifiedUser, request: Request) -> Text {
       and result == lines
   }
 
+  // The change tests this too, but after a disk error the store runs none, and `down` would invite
+  // the client to send a stale draft again.
+  if request is :publish(_) | :withdraw {
+    database.state().refuse_superseded(caller.user, connection_number)
+  }
+
   by = rules.verified_user(caller)
   match request {
-    :publish(draft) => database.change(by, (state, tx) => state.publish(tx.user_id, draft))
-    :withdraw => database.change(by, (state, tx) => state.withdraw(tx.user_id))
+    :publish(draft) =>
+      database.change(by, (state, tx) => state.publish(tx.user_id, connection_number, draft))
+    :withdraw => database.change(by, (state, tx) => state.withdraw(tx.user_id, connection_number))
     :seen(number) => database.change(by, (state, tx) => state.inboxes.mark_seen(tx.user_id, number))
     :list => return protocol.listing(database.state().likenesses(caller.user))
   }
