@@ -503,6 +503,20 @@ test "whatever fails, nothing from an earlier connection undoes a confirmed chan
   })
 }
 
+test "however many connections one designer leaves idle, just the last eight stay open" {
+  unfinished = each("", "DRAFT 2027-09-14 102040")
+  count = each(8, 9, 40)
+  with_ann_on(0, () => {
+    for i in 1..=count {
+      expect write_bytes("A{i}", "HELLO {token_of("ann")}\n{unfinished}", 1s).bytes() == "OK ann\n"
+    }
+
+    for i in 1..=count - 8 { expect_closed("A{i}", "", "too_many_connections") }
+    for i in count - 7..=count { expect not write_bytes("A{i}", "", 0s).is_closed() }
+    expect send("bo", "LIST") == "OK 0\n"
+  })
+}
+
 // ## The whole broker against a plain model
 
 type Designer = ann | bo | cy
@@ -647,6 +661,10 @@ fn Office.connect(edit self, owner: Designer) {
   desk = @desks[Int(owner)]
   expect come_back(owner.name, name) == desk.notices[desk.seen..].join("")
   @links.push(Link { name, owner })
+  if @links.count(link => link.owner == owner) > 8 {
+    earliest = @links.find_where(link => link.owner == owner) else panic("they have nine")
+    expect_closed(@links.remove(earliest).name, "", "too_many_connections")
+  }
 }
 
 fn Office.revise(edit self, at: Int, design: Design?) {
@@ -677,7 +695,7 @@ fn Office.revise(edit self, at: Int, design: Design?) {
 fn Office.make_move(edit self, edit rng: random.Rng) {
   at = rng.below(@links.size)
   Link { name, owner, .. } = copy @links[at]
-  match rng.below(40) {
+  match rng.below(48) {
     0..=8 => @revise(at, rng.choice(Design.all))
     9..=12 => @revise(at, none)
     13..=15 => expect send(name, "DRAFT 2027-02-30 102040") == "ERR bad_date\n"
@@ -690,6 +708,10 @@ fn Office.make_move(edit self, edit rng: random.Rng) {
     22 => {
       start([])
       @links.clear()
+    }
+    23 => {
+      expect_closed("stranger", "HELLO {token_of(owner.name)}-or-so\n", "bad_token")
+      close("stranger")
     }
     else => @connect(owner)
   }
