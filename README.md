@@ -43,12 +43,14 @@ Notices arrive between replies. Drafts and notices are saved, so you can disconn
 | `APART number designer reason` | It no longer does. The reason is `looks`, `dates` or `withdrawn`. |
 | `MISSED count` | Only your latest 2,000 unseen notices are kept, and this many were dropped. `LIST` shows where things stand. |
 
-A refusal is `ERR word`. The connection stays open after `bad_date`, `bad_grid`, `bad_number`, `no_such_notice` and `too_many_drafts` (there's room for 2,000). It closes after `hello_first`, `bad_token`, `try_later`, `unknown_command`, `too_long`, `superseded` and `down`. After `down` or no reply, a change may or may not have been saved, and it's safe to send it again.
+A refusal is `ERR word`. The connection stays open after `bad_date`, `bad_grid`, `bad_number`, `no_such_notice` and `too_many_drafts` (there's room for 2,000). It closes after `hello_first`, `bad_token`, `try_later`, `unknown_command`, `too_long`, `superseded`, `too_many_connections` and `down`. After `down` or no reply, a change may or may not have been saved, and it's safe to send it again.
 
 ### Several connections
 Your connections are ordered by when they signed in. Once a `DRAFT` or a `WITHDRAW` from one of them is accepted, even one that changes nothing, those that signed in before it are superseded. A well-formed `DRAFT` or `WITHDRAW` on a superseded connection gets `ERR superseded`, changes nothing and closes it, even if it was sent earlier and was still waiting its turn. Until then that connection still gets notices, and may use `LIST` and `SEEN`. Signing in, `LIST`, `SEEN` and refused requests supersede nothing, and a new connection can always publish.
 
 The order is that of signing in, and not of connecting or sending. So wait for the reply to `HELLO` before you send a change or open another connection. Otherwise a connection that you've dropped may sign in after its replacement, and count as the newer one.
+
+You may hold 8 signed-in connections. When a ninth signs in, it succeeds, and the one that signed in earliest is sent `ERR too_many_connections` and closed, even if it's partway through a line. It may first finish a request that's under way, and if its output is blocked it may take 60 seconds. Connections that have ended don't count, and nor does a failed `HELLO`. Closing a connection changes no draft, and discards no notice.
 
 ## What counts as alike
 - **Palette** is how much of the cover is near each of 27 reference colors.
@@ -77,9 +79,12 @@ These are proved of each request, once it's been parsed:
 - `LIST` has each latest draft that resembles theirs once, closest first, and no others.
 - A connection reads only its own designer's inbox. Each read takes the waiting notices in order, from where the last one ended, and has the right count for `MISSED`. What it read is passed on to be sent before the connection waits again.
 
+These are proved of a designer's connections:
+- At most 8 count as signed in. A sign-in always succeeds, and displaces only the designer's own earliest, and only if they had 8. A displaced connection begins no more requests. That it's then closed, that one which ends stops counting, and that this leaves room for other designers, is only tested.
+
 The proofs stop here:
 - They take the store's word for its tables, and for saving a change whole or not at all. It may refuse any change, as when the disk is full, so it's only tested that good requests succeed. That confirmed drafts, notices and `SEEN`s survive crashes, power failures and a bad disk is only tested.
 - Those about notices start from inboxes that hold just their latest unseen notices. A new broker's do, and every change keeps them so, but inboxes that are read from disk aren't checked.
 - Parsing a request, choosing between `OK` and `ERR`, and the wording of replies and notices are only tested. So are waking a connection for a new notice, that it reads the newest saved state, signing in, that a change is made for the designer whose token was given, and the timeouts.
 
-The whole broker is tested against a plain model that compares every pair, through reconnections and power cuts, and with several connections for each designer. test/session.py runs the built broker with 2,000 of the largest grids.
+The whole broker is tested against a plain model that compares every pair, through reconnections and power cuts, and with several connections for each designer. test/session.py runs the built broker with 2,000 of the largest grids, and test/connections.py signs in more often than it has files for.

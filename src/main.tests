@@ -503,6 +503,72 @@ test "whatever fails, nothing from an earlier connection undoes a confirmed chan
   })
 }
 
+test "a ninth sign-in closes the earliest connection, and loses no draft or notice" {
+  with_ann_on(8, () => {
+    expect send("A1", moon_draft) == "OK\nALIKE 1 {like_bo}"
+    for i in 2..=8 { expect receive("A{i}") == "ALIKE 1 {like_bo}" }
+    expect come_back("ann", "A9") == "ALIKE 1 {like_bo}"
+    expect_closed("A1", "", "too_many_connections")
+
+    expect receive("bo") == "ALIKE 1 {like_ann}"
+    expect send("bo", "WITHDRAW") == "OK\nAPART 2 ann withdrawn\n"
+    for i in 2..=9 { expect receive("A{i}") == "APART 2 bo withdrawn\n" }
+  })
+}
+
+test "connections that have ended don't count" {
+  with_ann_on(1, () => {
+    for _ in 0..20 {
+      expect come_back("ann", "brief") == ""
+      close("brief")
+    }
+
+    expect send("A1", moon_draft) == "OK\nALIKE 1 {like_bo}"
+  })
+}
+
+test "a connection that loses its seat finishes the request that's under way, and no more" {
+  with_ann_on(8, () => {
+    set_disk_fault(:slow(2s))
+    expect write_bytes("A1", "{moon_draft}\n{sun_draft}\n", 0s).bytes() == ""
+    expect come_back("ann", "A9") == ""
+    wait(10s)
+    reply = write_bytes("A1", "", 1s)
+    expect reply.bytes() == "OK\nALIKE 1 {like_bo}ERR too_many_connections\n" and reply.is_closed()
+    expect receive("bo") == "ALIKE 1 {like_ann}"
+  })
+}
+
+test "a connection that loses its seat while its output is blocked holds nobody up" {
+  blocked_for = each(59s, 61s)
+  with_ann_on(8, () => {
+    expect send("A1", moon_draft) == "OK\nALIKE 1 {like_bo}"
+    _ = write_bytes("A1", "LIST\n".repeat(4_000), 0s)
+    expect come_back("ann", "A9") == "ALIKE 1 {like_bo}"
+    wait(blocked_for)
+
+    reply = write_bytes("A1", "", 1s)
+    expect reply.is_closed()
+    if blocked_for < 60s {
+      expect reply.bytes().ends_with("{like_bo}ERR too_many_connections\n")
+    }
+
+    expect send("A2", "SEEN 1") == "ALIKE 1 {like_bo}OK\n"
+  })
+}
+
+test "when many connections sign in at once, each is answered and just eight stay open" {
+  with_ann_on(1, () => {
+    names = List.filled_by(10, i => "B{i}")
+    hello = "HELLO {token_of("ann")}"
+    replies = simulate(only: [], () => tasks.map(names, name => send(name, hello)))
+    heard = List.filled_by(10, i => replies[i] + receive(names[i]))
+    expect heard.count(lines => lines == "OK ann\n") == 8
+    expect heard.count(lines => lines == "OK ann\nERR too_many_connections\n") == 2
+    expect_closed("A1", "", "too_many_connections")
+  })
+}
+
 test "however many connections one designer leaves idle, just the last eight stay open" {
   unfinished = each("", "DRAFT 2027-09-14 102040")
   count = each(8, 9, 40)

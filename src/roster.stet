@@ -1,16 +1,72 @@
-// Numbers the connections in the order that they sign in. This is kept outside the store, so that a
-// designer can sign in while the disk is full or slow.
+// Each designer's connections, numbered in the order that they signed in. This is kept outside the
+// store, so that a designer can sign in while the disk is full or slow.
+import tasks
 
-pub shared port Roster = Connections { join }
+must only panic explicitly  // A panic in one of these methods would end the broker.
 
-pub type Connections { last_number: Int = 0 }
+const max_seats = 8
+
+pub shared port Roster = Connections { join, leave, is_seated, wake_by }
+
+pub type Connections {
+  last_number: Int = 0,
+  seats: Map<Text, List<Int>> = Map(),   // by designer, earliest first
+  keys: Map<Int, tasks.Notify> = Map(),  // what each connection last waited on
+}
+  // Nobody holds more than eight seats.
+  claim every _, numbers in @seats { numbers.size <= 8 }
+
+// A connection's place in the roster, which it gives up however it ends.
+pub unique type Seat { pub readonly designer: Text, pub readonly number: Int }
+  cleanup Roster.leave(designer, number)
 
 pub fn new() -> Connections { Connections {} }
 
-// Returns the number of a connection that has just signed in.
-fn Connections.join(edit self) -> Int {
-  claim result > old @last_number and @last_number == result
+// Seats a connection that has just signed in. If that's one too many, the designer's earliest loses
+// its seat, and is woken so that it can close.
+fn Connections.join(edit self, designer: Str) -> Seat {
+  claim result.designer == designer
+  claim result.number > old @last_number and @last_number == result.number
+  claim @seats_of(designer) == ((old self).seats_of(designer) + [result.number]).last_items(8)
+  claim every other: Text {
+    other == designer or @seats_of(other) == (old self).seats_of(other)
+  }
 
   @last_number += 1
-  @last_number
+  edit numbers = @seats.get_or_insert(designer, [])
+  numbers.push(@last_number)
+  if numbers.size > max_seats {
+    earliest = numbers.remove(0)
+    if @keys.get(earliest) is some(key) { key.wake_all() }
+  }
+
+  Seat { designer, number: @last_number }
+}
+
+fn Connections.leave(edit self, designer: Str, number: Int) {
+  claim @last_number == old @last_number
+  claim @seats_of(designer) == (old self).seats_of(designer).filter(each => each != number)
+  claim every other: Text {
+    other == designer or @seats_of(other) == (old self).seats_of(other)
+  }
+
+  @keys.swap_remove(number)
+  if edit @seats.get(designer) is some(numbers) { numbers.retain(each => each != number) }
+}
+
+fn Connections.is_seated(self, designer: Str, number: Int) -> Bool {
+  claim result == @seats_of(designer).has(number)
+
+  @seats.get(designer) is some(numbers) and numbers.has(number)
+}
+
+// A read can wait on only one key, so a connection says here which one will wake it.
+fn Connections.wake_by(edit self, number: Int, key: tasks.Notify) {
+  claim @last_number == old @last_number and identical(@seats, old @seats)
+
+  @keys[number] = key
+}
+
+spec fn Connections.seats_of(self, designer: Str) -> [Int] {
+  if @seats.get(designer) is some(numbers) { numbers } else { [] }
 }

@@ -9,7 +9,7 @@ import server/rules
 import server/saved_state
 import ./inboxes { Inboxes, NoSuchNotice }
 import ./protocol { BadRequest, Request }
-import ./roster { Roster }
+import ./roster { Roster, Seat }
 import ./state { database, Refusal, State }
 
 const max_hello_size = 512
@@ -34,9 +34,14 @@ pub fn handle_connection(edit connection: listener.Connection, tokens: config.To
   // It only acts on the request that it last parsed.
   claim before respond(_, _, request) { last protocol.parse returned parsed and request == parsed }
 
-  // It keeps the number that it got when it signed in.
+  // It takes one of the designer's seats, and begins no request once it has lost that seat.
   claim Roster.join.calls.size <= 1
-  claim before respond(_, number, _) { last Roster.join returned given and number == given }
+  claim before respond(asker, number, _) {
+    last Roster.is_seated(owner, checked) returned true
+      and owner == asker.user
+      and checked == number
+      and any Roster.join(joined) returned given { joined == owner and given.number == number }
+  }
 
   // Each backlog begins where the last one ended.
   claim before Inboxes.backlog(_, _, after) {
@@ -60,7 +65,7 @@ pub fn handle_connection(edit connection: listener.Connection, tokens: config.To
   designer = caller.user
 
   // This comes before the reply, so a client that waits for it knows its connections' order.
-  number = Roster.join()
+  seat = Roster.join(designer)
   connection.send("OK {designer}\n")
   connection.idle_timeout = forever  // A designer may only listen. TCP keepalive drops a dead one.
   var sent = 0
@@ -69,8 +74,13 @@ pub fn handle_connection(edit connection: listener.Connection, tokens: config.To
     connection.send(protocol.notice_lines(backlog))
     sent = backlog.latest
 
-    line = read_request(edit connection, designer, sent) else continue
-    reply = respond(caller, number, protocol.parse(line)) catch e {
+    arrived = read_request(edit connection, seat, sent)
+    if not Roster.is_seated(designer, seat.number) {
+      return connection.send("ERR too_many_connections\n")
+    }
+
+    line = arrived else continue
+    reply = respond(caller, seat.number, protocol.parse(line)) catch e {
       match e {
         // The client may be speaking another protocol, so its later lines mustn't run as commands.
         BadRequest(:unknown_command) => return connection.send("ERR unknown_command\n")
@@ -110,14 +120,20 @@ fn sign_in(edit connection: listener.Connection, tokens: config.Tokens) -> Verif
   none
 }
 
-// Waits for the next line, or returns none once the designer has a notice after the number `sent`.
-fn read_request(edit connection: listener.Connection, designer: Str, sent: Int) -> List<u8>? {
-  news = database.watch(state => state.inboxes.latest(designer) > sent) catch _ {
+// Waits for the next line. Returns none once the designer has a notice after the number `sent`, or
+// the connection has lost its seat.
+fn read_request(edit connection: listener.Connection, seat: Seat, sent: Int) -> List<u8>? {
+  news = database.watch(state => state.inboxes.latest(seat.designer) > sent) catch _ {
     fail listener.EndReason.aborted
   }
 
+  Roster.wake_by(seat.number, news.key)
   connection.mark_idle()  // A shutdown doesn't wait for a connection that is between requests.
-  connection.read_line_or(protocol.max_line_size, news.key, () => news.is_due())
+  connection.read_line_or(
+    protocol.max_line_size,
+    news.key,
+    () => news.is_due() or not Roster.is_seated(seat.designer, seat.number),
+  )
 }
 
 // Each change is made for the caller, so that the store's rules know whose rows it may touch.
