@@ -58,6 +58,8 @@ You may hold 8 signed-in connections. When a ninth signs in, it succeeds, and th
 
 Two palettes differ by a whole number from 0 to 10,000, and so do two layouts. The distance is the sum. Two designers' covers are alike if their distance is at most 5,000 and they're due within 90 days of each other. A quality matches if it differs by at most 2,500. The search uses a vantage-point tree over both looks and dates.
 
+Changing those three limits in the code sends no notices, even where it joins or parts two covers. So a designer may later get an `APART` with no `ALIKE` before it. Have everyone check `LIST` after such a change.
+
 ## What's proved, and what isn't
 These are proved for any covers:
 - Measuring a grid never panics, and gives the palette and the layout that a plain formula does. Whether those capture how a cover looks is only tested, on examples.
