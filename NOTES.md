@@ -18,7 +18,7 @@
 - A change in the qualities of a standing resemblance, say from palette to layout, sends no notice.
 - Covers that are plain, or have only a fine pattern, all match in layout. So plain white and plain pale yellow are alike, and fine upright stripes are at distance 0 from fine level ones.
 - An `APART` says `looks` if the looks and the dates both moved apart.
-- `WITHDRAW` with no draft, and `SEEN` of a notice that was already seen, are `OK` and change nothing. `LIST` with no draft is empty, and its ties go by name.
+- `WITHDRAW` with no draft, and `SEEN` of a notice that was already seen, are `OK` and change no draft or notice. `LIST` with no draft is empty, and its ties go by name.
 - Each of a designer's connections gets their notices. A `SEEN` on one counts for all.
 - A superseded connection counts toward the 8, and so does one that hung up while its request is still under way. One that's being closed to make room begins no more requests, even those that have already arrived.
 - A superseded connection's `DRAFT` or `WITHDRAW` gets `superseded` even if the broker has no room for the draft, or its disk has failed.

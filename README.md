@@ -82,7 +82,7 @@ These are proved of each request, once it's been parsed:
 - A connection reads only its own designer's inbox. Each read takes the waiting notices in order, from where the last one ended, and has the right count for `MISSED`. What it read is passed on to be sent before the connection waits again.
 
 These are proved of a designer's connections:
-- At most 8 count as signed in. A sign-in always succeeds, and displaces only the designer's own earliest, and only if they had 8. A displaced connection begins no more requests. That it's then closed, that one which ends stops counting, and that this leaves room for other designers, is only tested.
+- At most 8 count as signed in. One that signs in displaces only its own designer's earliest, and only if they had 8. A displaced connection begins no more requests. That it's then closed, that one which ends stops counting, and that this leaves room for other designers, is only tested.
 
 The proofs stop here:
 - They take the store's word for its tables, and for saving a change whole or not at all. It may refuse any change, as when the disk is full, so it's only tested that good requests succeed. That confirmed drafts, notices and `SEEN`s survive crashes, power failures and a bad disk is only tested.
