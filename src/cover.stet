@@ -11,16 +11,31 @@ pub const max_days_apart = 90
 // This is half of the limit on the sum, so lookalikes always have a quality to be told about.
 const max_quality_distance = max_distance / 2
 
-pub data Cover { designer: Text, due: time.Date, palette: Palette, layout: Layout }
+// The book that plain DRAFT and WITHDRAW act on.
+pub const plain_book = "-"
+
+pub data Cover { designer: Text, book: Text, due: time.Date, palette: Palette, layout: Layout }
 pub type Quality = palette | layout
 
-// What a designer is told about someone else's cover that resembles their own.
-pub data Likeness { designer: Text, due: time.Date, qualities: List<Quality>, distance: Int }
+// The names of a reader's book and of someone else's.
+pub data BookPair { own: Text, other: Text }
 
-pub fn measure(designer: Str, due: time.Date, artwork: Grid) -> Cover {
-  claim result.designer == designer and is_cover_of(result, due, artwork)
+// A notice that was saved before there were books is about these.
+pub const plain_pair = BookPair { own: plain_book, other: plain_book }
 
-  Cover { designer, due, palette: palette.measure(artwork), layout: layout.measure(artwork) }
+// What a designer is told about someone else's cover that resembles one of their own.
+pub data Likeness {
+  designer: Text,
+  due: time.Date,
+  qualities: List<Quality>,
+  distance: Int,
+  books: BookPair = plain_pair,
+}
+
+pub fn measure(designer: Str, book: Str, due: time.Date, artwork: Grid) -> Cover {
+  claim result.designer == designer and result.book == book and is_cover_of(result, due, artwork)
+
+  Cover { designer, book, due, palette: palette.measure(artwork), layout: layout.measure(artwork) }
 }
 
 pub fn distance(a: Cover, b: Cover) -> Int {
@@ -49,7 +64,17 @@ pub fn likeness(own: Cover, other: Cover) -> Likeness {
   var qualities = List<Quality>()
   if difference(own.palette, other.palette) <= max_quality_distance { qualities.push(:palette) }
   if difference(own.layout, other.layout) <= max_quality_distance { qualities.push(:layout) }
-  Likeness { designer: other.designer, due: other.due, qualities, distance: distance(own, other) }
+  Likeness {
+    designer: other.designer,
+    due: other.due,
+    qualities,
+    distance: distance(own, other),
+    books: book_pair(own, other),
+  }
+}
+
+pub fn book_pair(own: Cover, other: Cover) -> BookPair {
+  BookPair { own: own.book, other: other.book }
 }
 
 fn difference(a: [i16], b: [i16]) -> Int {
@@ -79,10 +104,15 @@ pub spec fn are_alike(a: Cover, b: Cover) -> Bool {
 
 pub spec fn describes(about: Likeness, own: Cover, other: Cover) -> Bool {
   about.designer == other.designer
+    and names_books(about.books, own, other)
     and about.due == other.due
     and about.distance == exact_distance(own, other)
     and about.qualities.has(:palette) == (exact_difference(own.palette, other.palette) <= 2_500)
     and about.qualities.has(:layout) == (exact_difference(own.layout, other.layout) <= 2_500)
+}
+
+pub spec fn names_books(books: BookPair, own: Cover, other: Cover) -> Bool {
+  books.own == own.book and books.other == other.book
 }
 
 pub spec fn exact_days_apart(a: Cover, b: Cover) -> Int {
@@ -114,7 +144,8 @@ pub proof fn is_symmetric(a: Cover, b: Cover) {
 
 // A draft has just one cover.
 pub proof fn same_draft_same_cover(a: Cover, b: Cover, due: time.Date, artwork: Grid) {
-  require a.designer == b.designer and is_cover_of(a, due, artwork) and is_cover_of(b, due, artwork)
+  require a.designer == b.designer and a.book == b.book
+  require is_cover_of(a, due, artwork) and is_cover_of(b, due, artwork)
   claim a == b
 }
 

@@ -2,7 +2,7 @@ import ./samples { grid_of, Sketch }
 
 const september = time.Date { year: 2027, month: 9, day: 14 }
 
-fn cover_of(designer: Str, text: Str) -> Cover { measure(designer, september, grid_of(text)) }
+fn cover_of(designer: Str, text: Str) -> Cover { measure(designer, "-", september, grid_of(text)) }
 
 // Returns the qualities that match, or none if the covers aren't lookalikes.
 fn verdict(first: Str, second: Str) -> List<Quality>? {
@@ -53,15 +53,17 @@ test "lookalikes are within 5,000 of each other, and a quality matches within 2,
   expect resembles(ann, bo) and likeness(ann, bo).qualities == [:layout]
 }
 
-test "nobody resembles themselves" {
-  expect not resembles(cover_of("ann", moon), cover_of("ann", moon))
+test "nobody resembles themselves, even in another book" {
+  ann = cover_of("ann", moon)
+  expect not resembles(ann, Cover { ..ann, book: each("-", "dune") })
 }
 
 test "a distance is the same in both directions, and at most 20,000" (
   first: Sketch,
   second: Sketch,
 ) {
-  (a, b) = (measure("ann", september, first.grid()), measure("bo", september, second.grid()))
+  (a, b) =
+    (measure("ann", "-", september, first.grid()), measure("bo", "-", september, second.grid()))
   expect distance(a, b) == distance(b, a)
   expect 0 <= distance(a, b) <= 20_000
 }

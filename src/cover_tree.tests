@@ -7,6 +7,7 @@ fn lattice_cover(edit rng: random.Rng, designer: Int, seasons: Int = 4) -> Cover
   day = 21_000 + 45 * rng.below(seasons * 2) + rng.below(2)
   var made = Cover {
     designer: "{designer}",
+    book: "-",
     due: time.Date.from_day_number(day),
     palette: [0; 27],
     layout: [0; 54],

@@ -1,9 +1,11 @@
+import ./cover
+
 // Returns inboxes in which ann has this many notices, and anna has one.
 fn filled(count: Int) -> Inboxes {
   var inboxes = Inboxes.new()
-  inboxes.deliver(Notice { reader: "anna", news: :apart("ann", :dates) })
+  inboxes.deliver(Notice { reader: "anna", news: :parted("ann", :dates, cover.plain_pair) })
   for i in 1..=count {
-    inboxes.deliver(Notice { reader: "ann", news: :apart("{i}", :looks) })
+    inboxes.deliver(Notice { reader: "ann", news: :parted("{i}", :looks, cover.plain_pair) })
   }
 
   inboxes
@@ -14,7 +16,7 @@ fn numbers(backlog: Backlog) -> List<Int> { backlog.notices.map(((number, _)) =>
 test "each designer's notices are numbered from 1" {
   inboxes = filled(3)
   expect inboxes.backlog("ann", 2)
-    == Backlog { missed: 0, notices: [(3, :apart("3", :looks))], latest: 3 }
+    == Backlog { missed: 0, notices: [(3, :parted("3", :looks, cover.plain_pair))], latest: 3 }
   expect numbers(inboxes.backlog("ann", 0)) == [1, 2, 3]
   expect numbers(inboxes.backlog("anna", 0)) == [1]
   expect inboxes.backlog("bo", 0) == Backlog { missed: 0, notices: [], latest: 0 }

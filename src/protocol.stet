@@ -1,6 +1,6 @@
 // The lines that a designer sends and receives. README.md describes them.
 import time
-import ./cover { Likeness }
+import ./cover { BookPair, Likeness }
 import ./grid
 import ./inboxes { Backlog }
 import ./state { Draft }
@@ -46,6 +46,8 @@ pub fn notice_lines(backlog: Backlog) -> Text {
   for (number, news) in backlog.notices {
     match news {
       :alike(likeness) => lines.add("ALIKE {number} {describe(likeness)}\n")
+      :parted(designer, reason, books) =>
+        lines.add("APART {number} {designer} {reason.name}{book_words(books)}\n")
       :apart(designer, reason) => lines.add("APART {number} {designer} {reason.name}\n")
     }
   }
@@ -61,5 +63,9 @@ pub fn listing(likenesses: [Likeness]) -> Text {
 
 fn describe(likeness: Likeness) -> Text {
   qualities = likeness.qualities.map(quality => quality.name).join(",")
-  "{likeness.designer} {likeness.due} {qualities} {likeness.distance}"
+  "{likeness.designer} {likeness.due} {qualities} {likeness.distance}{book_words(likeness.books)}"
+}
+
+fn book_words(books: BookPair) -> Text {
+  if books == cover.plain_pair { "" } else { " {books.own} {books.other}" }
 }

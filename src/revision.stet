@@ -1,13 +1,19 @@
-// Works out who has to be told what when a designer's cover changes.
+// Works out who has to be told what when one book's cover changes.
 //
 // No list of resemblances is kept. One is standing just when two latest covers resemble each other,
 // so the news is the difference between what the old cover resembles and what the new one does.
-import ./cover { are_alike, Cover, Likeness, likeness, resembles }
+import ./cover { are_alike, book_pair, BookPair, Cover, Likeness, likeness, resembles }
 import ./cover_tree { contents, Tree }
 
 // Why a resemblance ended. If both the looks and the dates moved apart, it's `looks`.
 pub type Parting = looks | dates | withdrawn
-pub type News = alike(Likeness) | apart(designer: Text, reason: Parting)
+
+// Both `parted` and `apart` are sent as APART. Only data from before there were books has `apart`.
+pub type News =
+  | alike(Likeness)
+  | parted(designer: Text, reason: Parting, books: BookPair)
+  | apart(designer: Text, reason: Parting)
+
 pub data Notice { reader: Text, news: News }
 
 // `before` is none for a first draft, and `after` for a withdrawal. It makes no difference whether
@@ -61,7 +67,7 @@ fn beginnings(own: Cover, others: [Cover]) -> List<Notice> {
 
 fn endings(own: Cover, others: [Cover], after: Cover?) -> List<Notice> {
   claim every notice in result {
-    notice.news is :apart(_, reason) and any other in others {
+    notice.news is :parted(_, reason, _) and any other in others {
       is_between(notice, own, other) and reason == right_reason(after, other)
     }
   }
@@ -75,8 +81,15 @@ fn endings(own: Cover, others: [Cover], after: Cover?) -> List<Notice> {
   var told = List<Notice>()
   for other in others {
     reason = parting(after, other)
-    told.push(Notice { reader: own.designer, news: :apart(other.designer, reason) })
-    told.push(Notice { reader: other.designer, news: :apart(own.designer, reason) })
+    told.push(Notice {
+      reader: own.designer,
+      news: :parted(other.designer, reason, book_pair(own, other)),
+    })
+
+    told.push(Notice {
+      reader: other.designer,
+      news: :parted(own.designer, reason, book_pair(other, own)),
+    })
   }
 
   told
@@ -146,10 +159,11 @@ spec fn tells_only_changes(told: [Notice], covers: [Cover], before: Cover?, afte
         :alike(_) => after is some(own)
           and is_only_like(after, before, other)
           and is_between(notice, own, other)
-        :apart(_, reason) => before is some(own)
+        :parted(_, reason, _) => before is some(own)
           and is_only_like(before, after, other)
           and is_between(notice, own, other)
           and is_true_reason(reason, after, other)
+        :apart(_, _) => false
       }
     }
   }
@@ -190,13 +204,17 @@ spec fn is_true_reason(reason: Parting, after: Cover?, other: Cover) -> Bool {
 }
 
 spec fn is_between(notice: Notice, a: Cover, b: Cover) -> Bool {
-  subject = match notice.news {
-    :alike(about) => about.designer
-    :apart(designer, _) => designer
-  }
+  is_about(notice, a, b) or is_about(notice, b, a)
+}
 
-  (notice.reader == a.designer and subject == b.designer)
-    or (notice.reader == b.designer and subject == a.designer)
+// The notice goes to the designer of `own`, and names both books.
+spec fn is_about(notice: Notice, own: Cover, other: Cover) -> Bool {
+  notice.reader == own.designer and match notice.news {
+    :alike(about) => about.designer == other.designer and cover.names_books(about.books, own, other)
+    :parted(designer, _, books) =>
+      designer == other.designer and cover.names_books(books, own, other)
+    :apart(_, _) => false
+  }
 }
 
 spec fn tells_alike(told: [Notice], reader: Cover, other: Cover) -> Bool {
@@ -209,7 +227,7 @@ spec fn tells_alike(told: [Notice], reader: Cover, other: Cover) -> Bool {
 
 spec fn tells_apart(told: [Notice], reader: Cover, other: Cover, reason: Parting) -> Bool {
   any notice in told {
-    notice.reader == reader.designer and notice.news == :apart(other.designer, reason)
+    is_about(notice, reader, other) and notice.news is :parted(_, given, _) and given == reason
   }
 }
 

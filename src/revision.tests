@@ -4,6 +4,7 @@ import time
 fn shaded(designer: Str, shade: i16, day: Int = 0) -> Cover {
   var made = Cover {
     designer,
+    book: "-",
     due: time.Date.from_day_number(day),
     palette: [0; 27],
     layout: [0; 54],
@@ -19,7 +20,8 @@ fn heard(before: Cover?, after: Cover?) -> List<Text> {
   if before is some(own) { tree = tree.adding(own) }
   notices(tree, before, after).map(notice => match notice.news {
     :alike(other) => "{notice.reader}: like {other.designer} {other.due} {other.qualities}"
-    :apart(other, reason) => "{notice.reader}: unlike {other} {reason.name}"
+    :parted(other, reason, _) => "{notice.reader}: unlike {other} {reason.name}"
+    :apart(_, _) => panic("it's only in old data")
   })
 }
 

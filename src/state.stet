@@ -14,9 +14,12 @@ const only_row = 0
 pub data Draft { due: time.Date, artwork: Grid }
 pub type Refusal = superseded | too_many_drafts
 
+// A designer, and their name for the book.
+type BookKey = (Text, Text)
+
 pub type State {
   pub inboxes: Inboxes = Inboxes.new(),
-  drafts: store.Table<Text, Draft> = store.Table(max_rows: max_drafts),  // by designer
+  drafts: store.Table<BookKey, Draft> = store.Table(max_rows: max_drafts),
 
   // The one row here has the cover of each draft. It isn't saved, but as a table it's rolled back
   // along with the drafts if a change fails.
@@ -28,7 +31,10 @@ pub type State {
   revisers: store.Table<Text, Int, store.Unsaved> = store.Table(),
 }
 
-pub State is store.Tables
+pub State is store.Tables { drafts as store.key_version(2, by: plain_book_of) }
+
+// Before there were books, a draft's key was its designer.
+fn plain_book_of(designer: Text) -> BookKey? { (designer, cover.plain_book) }
 
 pub const database = saved_state.Database<State>.new()
 
@@ -40,7 +46,7 @@ pub State is saved_state.Stored {
       after.tree().size() == after.drafts.size(),
     )
 
-    only_own_draft = after.drafts.all_changes(before.drafts, (owner, _, _) => owner == tx.user_id)
+    only_own_draft = after.drafts.all_changes(before.drafts, (key, _, _) => key.0 == tx.user_id)
     kept_drafts = tx.keeps_rule("only its designer can replace or withdraw a draft", only_own_draft)
     proved require kept_drafts
 
@@ -74,15 +80,15 @@ fn State.tree(self) -> Tree {
 fn State.latest_covers(self) -> List<Cover> {
   claim are_latest(result, @drafts)
 
-  designers = @drafts.keys_in(:all)
+  keys = @drafts.keys_in(:all)
   var covers = List<Cover>()
-  for done, designer in designers {
+  for done, key in keys {
     invariant every each: Cover {
       covers.count_of(each)
-        == if is_latest(each, @drafts) and designers[..done].has(each.designer) { 1 } else { 0 }
+        == if is_latest(each, @drafts) and keys[..done].has(key_of(each)) { 1 } else { 0 }
     }
 
-    covers.push(@cover_of(designer) else panic("they have a draft"))
+    covers.push(@cover_of(key) else panic("it's in the table"))
   }
 
   covers
@@ -91,81 +97,73 @@ fn State.latest_covers(self) -> List<Cover> {
 // After a start, each read builds a tree of its own until this call or a revision has kept one.
 pub fn State.keep_index(edit self) { @index.put(only_row, @tree()) }
 
-fn State.cover_of(self, designer: Str) -> Cover? {
-  claim (result is none) == (@drafts.row(designer) is none)
-  claim if result is some(own) { own.designer == designer }
+fn State.cover_of(self, key: BookKey) -> Cover? {
+  claim (result is none) == (@drafts.row(key) is none)
+  claim if result is some(own) { key_of(own) == key }
   claim every each: Cover {
-    (result == each) == (each.designer == designer and is_latest(each, @drafts))
+    (result == each) == (key_of(each) == key and is_latest(each, @drafts))
   }
 
-  draft = try @drafts.get(designer)
-  cover.measure(designer, draft.due, draft.artwork)
+  draft = try @drafts.get(key)
+  cover.measure(key.0, key.1, draft.due, draft.artwork)
 }
 
-// Returns the covers that resemble the designer's, closest first.
+// Returns the covers that resemble any of the designer's, closest first.
 pub fn State.likenesses(self, designer: Str) -> List<Likeness> {
-  claim if @drafts.row(designer) is none { result.is_empty() }
-  claim every own: Cover {
-    if @is_indexed() and is_current(own, designer, @drafts) {
-      lists_lookalikes(result, own, @drafts)
-    }
+  claim if @is_indexed() {
+    lists_lookalikes(result, @drafts.keys_in(:under(designer)), @drafts)
   }
 
   claim every i in 1..result.size { result[i - 1].distance <= result[i].distance }
 
-  own = @cover_of(designer) else return []
-  others = @tree().lookalikes(own)
-  found = others.map(other => cover.likeness(own, other))
-  prove if @is_indexed() { lists_lookalikes(found, own, @drafts) } by {
-    prove every other: Cover {
-      others.count_of(other)
-        == if is_latest(other, @drafts) and cover.are_alike(own, other) { 1 } else { 0 }
-    }
+  keys = @drafts.keys_in(:under(designer))
+  if keys.is_empty() { return [] }
 
-    prove every other in others { is_latest(other, @drafts) and cover.are_alike(own, other) }
-    prove every other in others { found.count(about => about.designer == other.designer) == 1 } by {
-      prove every each in others { (each.designer == other.designer) == (each == other) } by {
-        if each.designer == other.designer and @drafts.row(other.designer) is some(draft) {
-          cover.same_draft_same_cover(each, other, draft.due, draft.artwork)
-        }
-      }
-
-      prove others.count(each => each.designer == other.designer) == others.count_of(other)
-    }
+  tree = @tree()
+  var found = List<Likeness>()
+  for key in keys {
+    own = @cover_of(key) else panic("it's in the table")
+    found.append(tree.lookalikes(own).map(other => cover.likeness(own, other)))
   }
 
-  found.sorted_by(likeness => (likeness.distance, likeness.designer[..]))
+  found.sort_by(
+    each => (each.distance, each.designer[..], each.books.own[..], each.books.other[..])
+  )
+  found
 }
 
-// Makes this the designer's latest draft. `from` is the number of the connection that sent it.
-pub fn State.publish(edit self, designer: Str, from: Int, draft: Draft) {
+// Makes this the book's latest draft. `from` is the number of the connection that sent it.
+pub fn State.publish(edit self, designer: Str, from: Int, name: Str, draft: Draft) {
   claim if (old self).is_superseded(designer, from) {
     fails Refusal.superseded
-  } else if old @drafts.size() >= 2_000 and (old @drafts).row(designer) is none {
+  } else if old @drafts.size() >= 2_000 and (old @drafts).row((designer, name)) is none {
     fails Refusal.too_many_drafts
   } else {
     succeeds
   }
 
   claim if fails { identical(self, old self) }
-  claim if succeeds { identical(@drafts.row(designer), some(draft)) }
+  claim if succeeds { identical(@drafts.row((designer, name)), some(draft)) }
   claim if succeeds { @revisers.row(designer) == from }
 
   @refuse_superseded(designer, from)
-  if @drafts.size() >= max_drafts and not @drafts.has(designer) { fail Refusal.too_many_drafts }
-  @revise(designer, from, draft)
+  if @drafts.size() >= max_drafts and not @drafts.has((designer, name)) {
+    fail Refusal.too_many_drafts
+  }
+
+  @revise(designer, from, name, draft)
 }
 
-// Removes the designer's draft, if they have one.
-pub fn State.withdraw(edit self, designer: Str, from: Int) {
+// Removes the book, if the designer has it.
+pub fn State.withdraw(edit self, designer: Str, from: Int, name: Str) {
   claim if (old self).is_superseded(designer, from) { fails Refusal.superseded } else { succeeds }
   claim if fails { identical(self, old self) }
   claim if succeeds {
-    @drafts.row(designer) is none and @revisers.row(designer) == from
+    @drafts.row((designer, name)) is none and @revisers.row(designer) == from
   }
 
   @refuse_superseded(designer, from)
-  @revise(designer, from, none)
+  @revise(designer, from, name, none)
 }
 
 pub fn State.refuse_superseded(self, designer: Str, from: Int) {
@@ -173,10 +171,11 @@ pub fn State.refuse_superseded(self, designer: Str, from: Int) {
 }
 
 // The draft and its notices are saved in one change, so a crash can't keep one without the other.
-fn State.revise(edit self, designer: Str, from: Int, draft: Draft?) {
+fn State.revise(edit self, designer: Str, from: Int, name: Str, draft: Draft?) {
   proved require not @is_superseded(designer, from)
   claim @revisers.row(designer) == from and @revisers.differs_only_at(old @revisers, designer)
-  claim identical(@drafts.row(designer), draft) and @drafts.differs_only_at(old @drafts, designer)
+  claim identical(@drafts.row((designer, name)), draft)
+  claim @drafts.differs_only_at(old @drafts, (designer, name))
   claim if (old self).is_indexed() { @is_indexed() }
   claim if (old self).is_indexed() and (old @inboxes).is_valid() {
     @announces_revision(old self, designer)
@@ -185,9 +184,10 @@ fn State.revise(edit self, designer: Str, from: Int, draft: Draft?) {
   @revisers.put(designer, from)
 
   var tree = @tree()
-  before = @cover_of(designer)
-  if draft is some(latest) { @drafts.put(designer, latest) } else { @drafts.remove(designer) }
-  after = @cover_of(designer)
+  key: BookKey = (designer, name)
+  before = @cover_of(key)
+  if draft is some(latest) { @drafts.put(key, latest) } else { @drafts.remove(key) }
+  after = @cover_of(key)
 
   @inboxes.deliver_all(revision.notices(tree, before, after))
 
@@ -198,13 +198,15 @@ fn State.revise(edit self, designer: Str, from: Int, draft: Draft?) {
 
 // ## What the claims mean
 
-type Drafts = store.Table<Text, Draft>
+type Drafts = store.Table<BookKey, Draft>
+
+spec fn key_of(each: Cover) -> BookKey { (each.designer, each.book) }
 
 spec fn is_latest(each: Cover, drafts: Drafts) -> Bool {
-  drafts.row(each.designer) is some(draft) and cover.is_cover_of(each, draft.due, draft.artwork)
+  drafts.row(key_of(each)) is some(draft) and cover.is_cover_of(each, draft.due, draft.artwork)
 }
 
-// These are the covers of the designers' latest drafts, once each, and no others.
+// These are the covers of the books' latest drafts, once each, and no others.
 spec fn are_latest(covers: [Cover], drafts: Drafts) -> Bool {
   every each: Cover {
     covers.count_of(each) == if is_latest(each, drafts) { 1 } else { 0 }
@@ -216,28 +218,38 @@ spec fn State.is_indexed(self) -> Bool {
   if @index.row(only_row) is some(tree) { are_latest(contents(tree), @drafts) }
 }
 
-// This is the cover of the designer's draft, or none if they have no draft.
-spec fn is_current(version: Cover?, designer: Str, drafts: Drafts) -> Bool {
+// This is the cover of the book's draft, or none if there's no such book.
+spec fn is_current(version: Cover?, key: BookKey, drafts: Drafts) -> Bool {
   match version {
-    some(own) => own.designer == designer and is_latest(own, drafts)
-    none => drafts.row(designer) is none
+    some(own) => key_of(own) == key and is_latest(own, drafts)
+    none => drafts.row(key) is none
   }
 }
 
-// The list has each latest draft that resembles `own` once, and no others.
-spec fn lists_lookalikes(listed: [Likeness], own: Cover, drafts: Drafts) -> Bool {
-  (every other: Cover {
-    if is_latest(other, drafts) and cover.are_alike(own, other) {
-      listed.count(about => about.designer == other.designer) == 1
+// For each of these books, the list has each latest draft that resembles it once. It has no others.
+spec fn lists_lookalikes(listed: [Likeness], keys: [BookKey], drafts: Drafts) -> Bool {
+  (every own: Cover {
+    every other: Cover {
+      if keys.has(key_of(own)) and is_alike_pair(own, other, drafts) {
+        listed.count(
+          about => about.designer == other.designer and cover.names_books(about.books, own, other)
+        ) == 1
+      }
     }
   })
     and every about in listed {
-      any other: Cover {
-        is_latest(other, drafts)
-          and cover.are_alike(own, other)
-          and cover.describes(about, own, other)
+      any own: Cover {
+        any other: Cover {
+          keys.has(key_of(own))
+            and is_alike_pair(own, other, drafts)
+            and cover.describes(about, own, other)
+        }
       }
     }
+}
+
+spec fn is_alike_pair(own: Cover, other: Cover, drafts: Drafts) -> Bool {
+  is_latest(own, drafts) and is_latest(other, drafts) and cover.are_alike(own, other)
 }
 
 // A revision has been accepted from a connection of theirs that signed in after this one.
@@ -257,25 +269,31 @@ spec fn State.keeps_superseded(self, before: State, designer: Str) -> Bool {
 
 // No draft has changed, and nobody has been given a notice.
 spec fn State.has_no_news_since(self, before: State) -> Bool {
-  every designer: Text {
-    identical(@drafts.row(designer), before.drafts.row(designer))
-      and @inboxes.given(designer) == before.inboxes.given(designer)
-  }
+  (every key: BookKey { identical(@drafts.row(key), before.drafts.row(key)) })
+    and every designer: Text { @inboxes.given(designer) == before.inboxes.given(designer) }
 }
 
-// The inboxes have received just the news of the designer's change of cover, among the latest
-// drafts.
+// Just one of the designer's books has been revised, and the inboxes have received just the news of
+// its change of cover, among the latest drafts.
 spec fn State.announces_revision(self, before: State, designer: Str) -> Bool {
   any revised: Revision { @is_after(before, designer, revised) }
 }
 
-spec data Revision { covers: List<Cover>, was: Cover?, now: Cover?, told: List<Notice> }
+spec data Revision {
+  key: BookKey,
+  covers: List<Cover>,
+  was: Cover?,
+  now: Cover?,
+  told: List<Notice>,
+}
 
 spec fn State.is_after(self, before: State, designer: Str, revised: Revision) -> Bool {
-  Revision { covers, was, now, told } = revised
-  are_latest(covers, before.drafts)
-    and is_current(was, designer, before.drafts)
-    and is_current(now, designer, @drafts)
+  Revision { key, covers, was, now, told } = revised
+  key.0 == designer
+    and @drafts.differs_only_at(before.drafts, key)
+    and are_latest(covers, before.drafts)
+    and is_current(was, key, before.drafts)
+    and is_current(now, key, @drafts)
     and revision.is_the_news(told, covers, was, now)
     and @inboxes.received(before.inboxes, told)
 }

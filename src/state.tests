@@ -12,29 +12,33 @@ fn random_draft(edit rng: random.Rng) -> Draft {
 }
 
 // The model compares every pair. It shares the measures with the broker, and nothing else.
-fn alike_pairs(latest: Map<Text, Cover>) -> Set<(Text, Text)> {
-  var pairs = Set<(Text, Text)>()
-  for reader, a in latest {
+fn alike_pairs(latest: Map<BookKey, Cover>) -> Set<(BookKey, BookKey)> {
+  var pairs = Set<(BookKey, BookKey)>()
+  for own, a in latest {
     for other, b in latest {
+      if own.0 == other.0 or time.days_between(a.due, b.due).abs() > 90 { continue }
       var gap = 0
       for i, share in a.palette { gap += (Int(share) - b.palette[i]).abs() }
       for i, zone in a.layout { gap += (Int(zone) - b.layout[i]).abs() }
-      if reader != other and gap <= 5_000 and time.days_between(a.due, b.due).abs() <= 90 {
-        pairs.add((reader, other))
-      }
+      if gap <= 5_000 { pairs.add((own, other)) }
     }
   }
 
   pairs
 }
 
+fn pair_of(reader: Str, other: Str, books: cover.BookPair) -> (BookKey, BookKey) {
+  ((reader, books.own), (other, books.other))
+}
+
 // Updates what the reader believes. Each notice has to tell them something new.
-fn read_inbox(edit state: State, reader: Str, edit believed: Set<(Text, Text)>) {
+fn read_inbox(edit state: State, reader: Str, edit believed: Set<(BookKey, BookKey)>) {
   backlog = state.inboxes.backlog(reader, 0)
   for (_, news) in backlog.notices {
     match news {
-      :alike(likeness) => expect believed.add((reader, likeness.designer))
-      :apart(other, _) => expect believed.swap_remove((reader, other))
+      :alike(likeness) => expect believed.add(pair_of(reader, likeness.designer, likeness.books))
+      :parted(other, _, books) => expect believed.swap_remove(pair_of(reader, other, books))
+      :apart(_, _) => panic("it's only in old data")
     }
   }
 
@@ -43,25 +47,29 @@ fn read_inbox(edit state: State, reader: Str, edit believed: Set<(Text, Text)>) 
 
 test "what designers have heard is what comparing every pair finds, and nothing is said twice" {
   var rng = random.new(each(1, 2, 3)), state = State {}
-  var latest = Map<Text, Cover>(), believed = Set<(Text, Text)>()
-  designers = List.filled_by(30, i => "designer-{i}")
+  var latest = Map<BookKey, Cover>(), believed = Set<(BookKey, BookKey)>()
+  (count, names) = each<(Int, List<Text>)>((30, ["-"]), (11, ["-", "dune", "emma"]))
+  designers = List.filled_by(count, i => "designer-{i}")
   for step in 0..300 {
     designer = designers[rng.below(designers.size)]
+    name = names[rng.below(names.size)]
     if rng.below(6) == 0 {
-      state.withdraw(designer, 1)
-      latest.swap_remove(designer)
+      state.withdraw(designer, 1, name)
+      latest.swap_remove((designer, name))
     } else {
       draft = random_draft(edit rng)
-      state.publish(designer, 1, draft)
-      latest[designer] = cover.measure(designer, draft.due, draft.artwork)
+      state.publish(designer, 1, name, draft)
+      latest[(designer, name)] = cover.measure(designer, name, draft.due, draft.artwork)
     }
 
     if step % 100 == 99 { state.index.clear() }  // This is what a restart does.
 
     for reader in designers { read_inbox(edit state, reader, edit believed) }
     expect believed == alike_pairs(latest)
-    expect state.likenesses(designer).map(likeness => likeness.designer).sorted()
-      == designers.filter(other => believed.has((designer, other))).sorted()
+    expect state.likenesses(designer)
+        .map(each => pair_of(designer, each.designer, each.books))
+        .sorted()
+      == believed.keys().filter(((own, _)) => own.0 == designer).sorted()
   }
 
   expect believed.size > 10
@@ -73,20 +81,20 @@ fn plain_draft(day: Int) -> Draft {
 
 test "a full broker takes revisions, but no new designer until one withdraws" {
   var state = State {}
-  for i in 0..max_drafts { state.publish("{i}", 1, plain_draft(100 * i)) }
-  expect state.publish("late", 1, plain_draft(0)) fails :too_many_drafts
-  state.publish("0", 1, plain_draft(1))
-  state.withdraw("1", 1)
-  state.publish("late", 1, plain_draft(0))
+  for i in 0..max_drafts { state.publish("{i}", 1, "-", plain_draft(100 * i)) }
+  expect state.publish("late", 1, "-", plain_draft(0)) fails :too_many_drafts
+  state.publish("0", 1, "-", plain_draft(1))
+  state.withdraw("1", 1, "-")
+  state.publish("late", 1, "-", plain_draft(0))
   expect state.likenesses("late").size == 1
 }
 
 test "a draft that a full broker refuses supersedes nothing, and being superseded comes first" {
   var state = State {}
-  for i in 0..max_drafts { state.publish("{i}", 1, plain_draft(100 * i)) }
-  expect state.publish("late", 3, plain_draft(0)) fails :too_many_drafts
-  state.withdraw("late", 2)
-  expect state.publish("late", 1, plain_draft(0)) fails :superseded
+  for i in 0..max_drafts { state.publish("{i}", 1, "-", plain_draft(100 * i)) }
+  expect state.publish("late", 3, "-", plain_draft(0)) fails :too_many_drafts
+  state.withdraw("late", 2, "-")
+  expect state.publish("late", 1, "-", plain_draft(0)) fails :superseded
 }
 
 test "an inbox has room for all that one revision can bring" {
@@ -96,7 +104,7 @@ test "an inbox has room for all that one revision can bring" {
 // Returns the rule that the caller would break by this change, while ann and bo have a notice each.
 fn broken_rule(caller: Str, change: fn(edit State)) -> Text? {
   var before = State {}
-  for designer in ["ann", "bo"] { before.publish(designer, 1, plain_draft(0)) }
+  for designer in ["ann", "bo"] { before.publish(designer, 1, "-", plain_draft(0)) }
   var after = copy before, tx = saved_state.fake_tx(caller, Moment.epoch())
   change(edit after)
   saved_state.run_rules(before, after, edit tx)
@@ -104,14 +112,14 @@ fn broken_rule(caller: Str, change: fn(edit State)) -> Text? {
 }
 
 test "a change that leaves a draft out of the index is refused" {
-  expect broken_rule("cy", (edit state) => state.drafts.put("cy", plain_draft(0)))
+  expect broken_rule("cy", (edit state) => state.drafts.put(("cy", "-"), plain_draft(0)))
     == "the index has as many covers as there are drafts"
 }
 
 test "a change to someone else's draft is refused" {
   caller = each("ann", "bo", "")
   draft = each(some(plain_draft(1)), none)
-  expect broken_rule(caller, (edit state) => state.revise("ann", 1, draft))
+  expect broken_rule(caller, (edit state) => state.revise("ann", 1, "-", draft))
     == if caller == "ann" {
       none
     } else {

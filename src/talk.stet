@@ -7,6 +7,7 @@ import server/config
 import server/listener
 import server/rules
 import server/saved_state
+import ./cover
 import ./inboxes { Inboxes, NoSuchNotice }
 import ./protocol { BadRequest, Request }
 import ./roster { Roster, Seat }
@@ -139,11 +140,11 @@ fn read_request(edit connection: listener.Connection, seat: Seat, sent: Int) -> 
 // Each change is made for the caller, so that the store's rules know whose rows it may touch.
 fn respond(caller: VerifiedUser, connection_number: Int, request: Request) -> Text {
   // It only makes the change that was asked for.
-  claim before State.publish(_, _, from, draft) {
+  claim before State.publish(_, _, from, _, draft) {
     request is :publish(asked) and draft == asked and from == connection_number
   }
 
-  claim before State.withdraw(_, _, from) { request is :withdraw and from == connection_number }
+  claim before State.withdraw(_, _, from, _) { request is :withdraw and from == connection_number }
   claim before Inboxes.mark_seen(_, _, number) { request is :seen(asked) and number == asked }
 
   // A change is only confirmed once it has been made and saved.
@@ -169,9 +170,14 @@ fn respond(caller: VerifiedUser, connection_number: Int, request: Request) -> Te
 
   by = rules.verified_user(caller)
   match request {
-    :publish(draft) =>
-      database.change(by, (state, tx) => state.publish(tx.user_id, connection_number, draft))
-    :withdraw => database.change(by, (state, tx) => state.withdraw(tx.user_id, connection_number))
+    :publish(draft) => database.change(
+      by,
+      (state, tx) => state.publish(tx.user_id, connection_number, cover.plain_book, draft),
+    )
+    :withdraw => database.change(
+      by,
+      (state, tx) => state.withdraw(tx.user_id, connection_number, cover.plain_book),
+    )
     :seen(number) => database.change(by, (state, tx) => state.inboxes.mark_seen(tx.user_id, number))
     :list => return protocol.listing(database.state().likenesses(caller.user))
   }
