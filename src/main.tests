@@ -583,6 +583,99 @@ test "however many connections one designer leaves idle, just the last eight sta
   })
 }
 
+// ## Several books
+
+const sun = "c02000 c02000 ffd040"
+const dusk_draft = "DRAFT 2027-09-14 142444,f8e8c0 102040,102040 0c1c3c,102040"
+
+fn with_everyone(scenario: fn()) {
+  with_server(() => {
+    for designer in ["ann", "bo", "cy"] { sign_in(designer) }
+    scenario()
+  })
+}
+
+// Makes a change, and expects each designer to hear just that line, or nothing for "".
+fn change(actor: Str, line: Str, ann: Str = "", bo: Str = "", cy: Str = "") {
+  own_notices = after_ok(send(actor, line))
+  for (reader, notice) in [("ann", ann), ("bo", bo), ("cy", cy)] {
+    heard = if reader == actor { copy own_notices } else { receive(reader) }
+    expect heard == if notice == "" { "" } else { "{notice}\n" }
+  }
+}
+
+fn counted(lines: [Str]) -> Text { "OK {lines.size}\n{lines.map(line => "{line}\n").join("")}" }
+
+test "notices name both books, and a change to one book leaves the others alone" {
+  with_everyone(() => {
+    change("bo", moon_draft)
+    change(
+      "ann",
+      "BOOK dune DRAFT 2027-10-05 {retouched_moon}",
+      ann: "ALIKE 1 bo 2027-09-14 palette,layout 311 dune -",
+      bo: "ALIKE 1 ann 2027-10-05 palette,layout 311 - dune",
+    )
+
+    change("ann", "BOOK 1984 DRAFT 2027-10-05 {sun}")
+    change("ann", "WITHDRAW")
+    change(
+      "ann",
+      "BOOK dune WITHDRAW",
+      ann: "APART 2 bo withdrawn dune -",
+      bo: "APART 2 ann withdrawn - dune",
+    )
+  })
+}
+
+test "a designer's own books are never alike, and LIST has a line for each pair that is" {
+  with_everyone(() => {
+    change("ann", "BOOK emma {moon_draft}")
+    change("ann", "BOOK dune {dusk_draft}")
+    change("ann", moon_draft)
+    expect send("ann", "LIST") == "OK 0\n"
+
+    var bo = Desk {}, ann = Desk {}
+    bo.hear(after_ok(send("bo", moon_draft)), [
+      "ALIKE ann 2027-09-14 palette,layout 0",
+      "ALIKE ann 2027-09-14 palette,layout 0 - emma",
+      "ALIKE ann 2027-09-14 palette,layout 311 - dune",
+    ])
+
+    ann.hear(receive("ann"), [
+      "ALIKE bo 2027-09-14 palette,layout 0",
+      "ALIKE bo 2027-09-14 palette,layout 0 emma -",
+      "ALIKE bo 2027-09-14 palette,layout 311 dune -",
+    ])
+
+    _ = after_ok(send("cy", "BOOK dune {moon_draft}"))
+    _ = receive("ann")
+    lines = [
+      "bo 2027-09-14 palette,layout 0",
+      "bo 2027-09-14 palette,layout 0 emma -",
+      "cy 2027-09-14 palette,layout 0 - dune",
+      "cy 2027-09-14 palette,layout 0 emma dune",
+      "bo 2027-09-14 palette,layout 311 dune -",
+      "cy 2027-09-14 palette,layout 311 dune dune",
+    ]
+
+    expect send("ann", "LIST") == counted(lines)
+    expect send("ann", "BOOK dune LIST") == counted(lines[4..])
+    expect send("ann", "BOOK - LIST") == counted([lines[0], lines[2]])
+  })
+}
+
+test "a bad name or a missing book is refused, and leaves the connection open" {
+  with_everyone(() => {
+    expect send("ann", "BOOK Dune DRAFT 2027-02-30 {moon}") == "ERR bad_name\n"
+    expect send("ann", "BOOK {"a".repeat(41)} WITHDRAW") == "ERR bad_name\n"
+    expect send("ann", "BOOK dune LIST") == "ERR no_such_book\n"
+    expect send("ann", "BOOK - LIST") == "ERR no_such_book\n"
+    change("ann", "BOOK dune WITHDRAW")
+    expect send("ann", "LIST") == "OK 0\n"
+    expect_closed("ann", "BOOK dune SEEN 0\n", "unknown_command")
+  })
+}
+
 // ## The whole broker against a plain model
 
 type Designer = ann | bo | cy

@@ -5,11 +5,18 @@ import ./grid
 import ./inboxes { Backlog }
 import ./state { Draft }
 
-// A color takes seven bytes with its separator, and the rest is for the command and the date.
+// A color takes seven bytes with its separator, and the rest is for the words before the grid.
 pub const max_line_size = 7 * grid.max_side * grid.max_side + 256
 
-pub type Request = publish(Draft) | withdraw | list | seen(Int)
-pub type BadRequest = unknown_command | bad_date | bad_grid | bad_number
+const max_name_size = 40
+
+pub type Request =
+  | publish(book: Text, draft: Draft)
+  | withdraw(book: Text)
+  | list(only: Text?)  // one book, or all of them
+  | seen(Int)
+
+pub type BadRequest = unknown_command | bad_name | bad_date | bad_grid | bad_number
 
 // Returns the token in a connection's first line.
 pub fn parse_hello(line: [u8]) -> Text? {
@@ -21,12 +28,21 @@ pub fn parse(line: [u8]) -> Request {
   text = line.utf8() else fail BadRequest.unknown_command
   words = text.words().list()
   match words {
-    ["DRAFT", ..] => :publish(parse_draft(words[1..]))
-    ["WITHDRAW"] => :withdraw
-    ["LIST"] => :list
+    ["DRAFT", ..] => :publish(cover.plain_book, parse_draft(words[1..]))
+    ["WITHDRAW"] => :withdraw(cover.plain_book)
+    ["LIST"] => :list(none)
+    ["BOOK", book, "DRAFT", ..] => :publish(parse_name(book), parse_draft(words[3..]))
+    ["BOOK", book, "WITHDRAW"] => :withdraw(parse_name(book))
+    ["BOOK", book, "LIST"] => :list(parse_name(book))
     ["SEEN", ..] => :seen(parse_number(words[1..]) else fail BadRequest.bad_number)
     else => fail BadRequest.unknown_command
   }
+}
+
+fn parse_name(word: Str) -> Text {
+  is_spelled_right = word.bytes.all(c => c is 'a'..='z' | '0'..='9' | '-')
+  if not is_spelled_right or word.size > max_name_size { fail BadRequest.bad_name }
+  word
 }
 
 fn parse_draft(words: [Str]) -> Draft {

@@ -9,10 +9,11 @@ import ./inboxes { Inboxes }
 import ./revision { Notice }
 
 pub const max_drafts = 2_000
+const max_books_each = 50
 const only_row = 0
 
 pub data Draft { due: time.Date, artwork: Grid }
-pub type Refusal = superseded | too_many_drafts
+pub type Refusal = superseded | no_such_book | too_many_books | too_many_drafts
 
 // A designer, and their name for the book.
 type BookKey = (Text, Text)
@@ -108,15 +109,22 @@ fn State.cover_of(self, key: BookKey) -> Cover? {
   cover.measure(key.0, key.1, draft.due, draft.artwork)
 }
 
-// Returns the covers that resemble any of the designer's, closest first.
-pub fn State.likenesses(self, designer: Str) -> List<Likeness> {
-  claim if @is_indexed() {
-    lists_lookalikes(result, @drafts.keys_in(:under(designer)), @drafts)
+// Returns the keys of the designer's books, or of the only one that's asked for.
+fn State.books_of(self, designer: Str, only: Text?) -> List<BookKey> {
+  name = only else return @drafts.keys_in(:under(designer))
+  if not @drafts.has((designer, name)) { fail Refusal.no_such_book }
+  [(designer, name)]
+}
+
+// Returns the covers that resemble any of the designer's, or only that book's, closest first.
+pub fn State.likenesses(self, designer: Str, only: Text?) -> List<Likeness> {
+  claim fails == (only is some(name) and @drafts.row((designer, name)) is none)
+  claim if succeeds and @is_indexed() { lists_lookalikes(result, designer, only, @drafts) }
+  claim if succeeds {
+    every i in 1..result.size { result[i - 1].distance <= result[i].distance }
   }
 
-  claim every i in 1..result.size { result[i - 1].distance <= result[i].distance }
-
-  keys = @drafts.keys_in(:under(designer))
+  keys = @books_of(designer, only)
   if keys.is_empty() { return [] }
 
   tree = @tree()
@@ -136,7 +144,11 @@ pub fn State.likenesses(self, designer: Str) -> List<Likeness> {
 pub fn State.publish(edit self, designer: Str, from: Int, name: Str, draft: Draft) {
   claim if (old self).is_superseded(designer, from) {
     fails Refusal.superseded
-  } else if old @drafts.size() >= 2_000 and (old @drafts).row((designer, name)) is none {
+  } else if (old @drafts).row((designer, name)) is not none {
+    succeeds
+  } else if (old @drafts).count_in(:under(designer)) >= 50 {
+    fails Refusal.too_many_books
+  } else if old @drafts.size() >= 2_000 {
     fails Refusal.too_many_drafts
   } else {
     succeeds
@@ -147,8 +159,9 @@ pub fn State.publish(edit self, designer: Str, from: Int, name: Str, draft: Draf
   claim if succeeds { @revisers.row(designer) == from }
 
   @refuse_superseded(designer, from)
-  if @drafts.size() >= max_drafts and not @drafts.has((designer, name)) {
-    fail Refusal.too_many_drafts
+  if not @drafts.has((designer, name)) {
+    if @drafts.count_under(designer) >= max_books_each { fail Refusal.too_many_books }
+    if @drafts.size() >= max_drafts { fail Refusal.too_many_drafts }
   }
 
   @revise(designer, from, name, draft)
@@ -226,11 +239,12 @@ spec fn is_current(version: Cover?, key: BookKey, drafts: Drafts) -> Bool {
   }
 }
 
-// For each of these books, the list has each latest draft that resembles it once. It has no others.
-spec fn lists_lookalikes(listed: [Likeness], keys: [BookKey], drafts: Drafts) -> Bool {
+// For each book that's asked for, the list has each latest draft that resembles it once. It has no
+// others.
+spec fn lists_lookalikes(listed: [Likeness], designer: Str, only: Text?, drafts: Drafts) -> Bool {
   (every own: Cover {
     every other: Cover {
-      if keys.has(key_of(own)) and is_alike_pair(own, other, drafts) {
+      if is_asked_for(key_of(own), designer, only) and is_alike_pair(own, other, drafts) {
         listed.count(
           about => about.designer == other.designer and cover.names_books(about.books, own, other)
         ) == 1
@@ -240,12 +254,16 @@ spec fn lists_lookalikes(listed: [Likeness], keys: [BookKey], drafts: Drafts) ->
     and every about in listed {
       any own: Cover {
         any other: Cover {
-          keys.has(key_of(own))
+          is_asked_for(key_of(own), designer, only)
             and is_alike_pair(own, other, drafts)
             and cover.describes(about, own, other)
         }
       }
     }
+}
+
+spec fn is_asked_for(key: BookKey, designer: Str, only: Text?) -> Bool {
+  key.0 == designer and (only is none or only == key.1)
 }
 
 spec fn is_alike_pair(own: Cover, other: Cover, drafts: Drafts) -> Bool {

@@ -66,7 +66,7 @@ test "what designers have heard is what comparing every pair finds, and nothing 
 
     for reader in designers { read_inbox(edit state, reader, edit believed) }
     expect believed == alike_pairs(latest)
-    expect state.likenesses(designer)
+    expect state.likenesses(designer, none)
         .map(each => pair_of(designer, each.designer, each.books))
         .sorted()
       == believed.keys().filter(((own, _)) => own.0 == designer).sorted()
@@ -86,7 +86,7 @@ test "a full broker takes revisions, but no new designer until one withdraws" {
   state.publish("0", 1, "-", plain_draft(1))
   state.withdraw("1", 1, "-")
   state.publish("late", 1, "-", plain_draft(0))
-  expect state.likenesses("late").size == 1
+  expect state.likenesses("late", none).size == 1
 }
 
 test "a draft that a full broker refuses supersedes nothing, and being superseded comes first" {
@@ -95,6 +95,22 @@ test "a draft that a full broker refuses supersedes nothing, and being supersede
   expect state.publish("late", 3, "-", plain_draft(0)) fails :too_many_drafts
   state.withdraw("late", 2, "-")
   expect state.publish("late", 1, "-", plain_draft(0)) fails :superseded
+}
+
+test "a designer with 50 books may revise them, but not add one, however full the broker is" {
+  var state = State {}
+  for i in 0..50 { state.publish("ann", 1, "b{i}", plain_draft(0)) }
+
+  // One name begins with the other, but their books are counted apart.
+  state.publish("anna", 1, "b50", plain_draft(0))
+  for i in 51..each(51, max_drafts) { state.publish("{i}", 1, "-", plain_draft(100 * i)) }
+
+  expect state.publish("ann", 3, "-", plain_draft(0)) fails :too_many_books
+  state.publish("ann", 2, "b0", plain_draft(1))
+  expect state.publish("ann", 1, "-", plain_draft(0)) fails :superseded
+  state.withdraw("ann", 2, "b1")
+  state.publish("ann", 2, "-", plain_draft(0))
+  expect state.likenesses("ann", none).size == 50 and state.likenesses("anna", none).size == 50
 }
 
 test "an inbox has room for all that one revision can bring" {

@@ -7,7 +7,6 @@ import server/config
 import server/listener
 import server/rules
 import server/saved_state
-import ./cover
 import ./inboxes { Inboxes, NoSuchNotice }
 import ./protocol { BadRequest, Request }
 import ./roster { Roster, Seat }
@@ -140,23 +139,27 @@ fn read_request(edit connection: listener.Connection, seat: Seat, sent: Int) -> 
 // Each change is made for the caller, so that the store's rules know whose rows it may touch.
 fn respond(caller: VerifiedUser, connection_number: Int, request: Request) -> Text {
   // It only makes the change that was asked for.
-  claim before State.publish(_, _, from, _, draft) {
-    request is :publish(asked) and draft == asked and from == connection_number
+  claim before State.publish(_, _, from, name, draft) {
+    request == :publish(name, draft) and from == connection_number
   }
 
-  claim before State.withdraw(_, _, from, _) { request is :withdraw and from == connection_number }
+  claim before State.withdraw(_, _, from, name) {
+    request == :withdraw(name) and from == connection_number
+  }
+
   claim before Inboxes.mark_seen(_, _, number) { request is :seen(asked) and number == asked }
 
   // A change is only confirmed once it has been made and saved.
-  claim if succeeds and request is :publish(_) { State.publish returned _ }
-  claim if succeeds and request is :withdraw { State.withdraw returned _ }
+  claim if succeeds and request is :publish(_, _) { State.publish returned _ }
+  claim if succeeds and request is :withdraw(_) { State.withdraw returned _ }
   claim if succeeds and request is :seen(_) { Inboxes.mark_seen returned _ }
-  claim if succeeds and request is not :list { saved_state.Database.change returned _ }
+  claim if succeeds and request is not :list(_) { saved_state.Database.change returned _ }
 
-  // A LIST is answered with all of the caller's own lookalikes.
-  claim if succeeds and request is :list {
-    last State.likenesses(_, designer) returned found
+  // A LIST is answered with all the lookalikes of the caller's own books, or of the one asked for.
+  claim if succeeds and request is :list(asked) {
+    last State.likenesses(_, designer, only) returned found
       and designer == caller.user
+      and only == asked
       and last protocol.listing(listed) returned lines
       and listed == found
       and result == lines
@@ -164,22 +167,18 @@ fn respond(caller: VerifiedUser, connection_number: Int, request: Request) -> Te
 
   // The change tests this too, but after a disk error the store runs none, and `down` would invite
   // the client to send a stale draft again.
-  if request is :publish(_) | :withdraw {
+  if request is :publish(_, _) | :withdraw(_) {
     database.state().refuse_superseded(caller.user, connection_number)
   }
 
   by = rules.verified_user(caller)
   match request {
-    :publish(draft) => database.change(
-      by,
-      (state, tx) => state.publish(tx.user_id, connection_number, cover.plain_book, draft),
-    )
-    :withdraw => database.change(
-      by,
-      (state, tx) => state.withdraw(tx.user_id, connection_number, cover.plain_book),
-    )
+    :publish(name, draft) =>
+      database.change(by, (state, tx) => state.publish(tx.user_id, connection_number, name, draft))
+    :withdraw(name) =>
+      database.change(by, (state, tx) => state.withdraw(tx.user_id, connection_number, name))
     :seen(number) => database.change(by, (state, tx) => state.inboxes.mark_seen(tx.user_id, number))
-    :list => return protocol.listing(database.state().likenesses(caller.user))
+    :list(only) => return protocol.listing(database.state().likenesses(caller.user, only))
   }
 
   "OK\n"
