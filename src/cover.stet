@@ -14,7 +14,17 @@ const max_quality_distance = max_distance / 2
 // The book that plain DRAFT and WITHDRAW act on.
 pub const plain_book = "-"
 
-pub data Cover { designer: Text, book: Text, due: time.Date, palette: Palette, layout: Layout }
+pub type Series = standalone | named(Text)
+
+pub data Cover {
+  designer: Text,
+  book: Text,
+  series: Series,
+  due: time.Date,
+  palette: Palette,
+  layout: Layout,
+}
+
 pub type Quality = palette | layout
 
 // The names of a reader's book and of someone else's.
@@ -32,10 +42,18 @@ pub data Likeness {
   books: BookPair = plain_pair,
 }
 
-pub fn measure(designer: Str, book: Str, due: time.Date, artwork: Grid) -> Cover {
-  claim result.designer == designer and result.book == book and is_cover_of(result, due, artwork)
+pub fn measure(designer: Str, book: Str, series: Series, due: time.Date, artwork: Grid) -> Cover {
+  claim result.designer == designer and result.book == book and result.series == series
+  claim is_cover_of(result, due, artwork)
 
-  Cover { designer, book, due, palette: palette.measure(artwork), layout: layout.measure(artwork) }
+  Cover {
+    designer,
+    book,
+    series,
+    due,
+    palette: palette.measure(artwork),
+    layout: layout.measure(artwork),
+  }
 }
 
 pub fn distance(a: Cover, b: Cover) -> Int {
@@ -52,7 +70,10 @@ pub fn days_apart(a: Cover, b: Cover) -> Int {
 pub fn resembles(a: Cover, b: Cover) -> Bool {
   claim result == are_alike(a, b)
 
-  a.designer != b.designer and days_apart(a, b) <= max_days_apart and distance(a, b) <= max_distance
+  a.designer != b.designer
+    and days_apart(a, b) <= max_days_apart
+    and distance(a, b) <= max_distance
+    and (a.series is :standalone or a.series != b.series)
 }
 
 pub fn likeness(own: Cover, other: Cover) -> Likeness {
@@ -99,7 +120,14 @@ pub spec fn is_cover_of(each: Cover, due: time.Date, artwork: Grid) -> Bool {
 
 // This is the comparison of one pair, in the README's numbers.
 pub spec fn are_alike(a: Cover, b: Cover) -> Bool {
-  a.designer != b.designer and exact_days_apart(a, b) <= 90 and exact_distance(a, b) <= 5_000
+  a.designer != b.designer
+    and not in_one_series(a.series, b.series)
+    and exact_days_apart(a, b) <= 90
+    and exact_distance(a, b) <= 5_000
+}
+
+pub spec fn in_one_series(a: Series, b: Series) -> Bool {
+  a is :named(first) and b is :named(second) and first == second
 }
 
 pub spec fn describes(about: Likeness, own: Cover, other: Cover) -> Bool {
@@ -144,14 +172,14 @@ pub proof fn is_symmetric(a: Cover, b: Cover) {
 
 // A draft has just one cover.
 pub proof fn same_draft_same_cover(a: Cover, b: Cover, due: time.Date, artwork: Grid) {
-  require a.designer == b.designer and a.book == b.book
+  require a.designer == b.designer and a.book == b.book and a.series == b.series
   require is_cover_of(a, due, artwork) and is_cover_of(b, due, artwork)
   claim a == b
 }
 
-// A copy of someone else's cover for the same day never goes unnoticed.
+// A copy of someone else's cover for the same day never goes unnoticed, outside a series.
 pub proof fn a_copy_is_alike(a: Cover, b: Cover) {
-  require a.designer != b.designer and a.due == b.due
+  require a.designer != b.designer and a.due == b.due and not in_one_series(a.series, b.series)
   require a.palette == b.palette and a.layout == b.layout
   claim resembles(a, b)
 }

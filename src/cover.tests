@@ -2,7 +2,9 @@ import ./samples { grid_of, Sketch }
 
 const september = time.Date { year: 2027, month: 9, day: 14 }
 
-fn cover_of(designer: Str, text: Str) -> Cover { measure(designer, "-", september, grid_of(text)) }
+fn cover_of(designer: Str, text: Str) -> Cover {
+  measure(designer, "-", :standalone, september, grid_of(text))
+}
 
 // Returns the qualities that match, or none if the covers aren't lookalikes.
 fn verdict(first: Str, second: Str) -> List<Quality>? {
@@ -58,12 +60,27 @@ test "nobody resembles themselves, even in another book" {
   expect not resembles(ann, Cover { ..ann, book: each("-", "dune") })
 }
 
+test "two books are excused only if they're in the same series" {
+  (first, second, is_excused) = each<(Series, Series, Bool)>(
+    (:standalone, :standalone, false),
+    (:standalone, :named("saga"), false),
+    (:named("saga"), :named("saga-2"), false),
+    (:named("saga"), :named("saga"), true),
+  )
+
+  ann = Cover { ..cover_of("ann", moon), series: first }
+  bo = Cover { ..cover_of("bo", moon), series: second }
+  expect resembles(ann, bo) != is_excused and resembles(bo, ann) != is_excused
+}
+
 test "a distance is the same in both directions, and at most 20,000" (
   first: Sketch,
   second: Sketch,
 ) {
-  (a, b) =
-    (measure("ann", "-", september, first.grid()), measure("bo", "-", september, second.grid()))
+  (a, b) = (
+    measure("ann", "-", :standalone, september, first.grid()),
+    measure("bo", "-", :standalone, september, second.grid()),
+  )
   expect distance(a, b) == distance(b, a)
   expect 0 <= distance(a, b) <= 20_000
 }

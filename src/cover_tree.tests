@@ -8,6 +8,7 @@ fn lattice_cover(edit rng: random.Rng, designer: Int, seasons: Int = 4) -> Cover
   var made = Cover {
     designer: "{designer}",
     book: "-",
+    series: :standalone,
     due: time.Date.from_day_number(day),
     palette: [0; 27],
     layout: [0; 54],

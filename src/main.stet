@@ -15,7 +15,7 @@ import ./roster
 import ./state { database, State }
 import ./talk
 
-// Only a request can change a draft, or mark notices as seen.
+// Only a request can change a book, or mark notices as seen.
 claim never uses State.revise except [talk.respond]
 claim never uses Inboxes.mark_seen except [talk.respond]
 

@@ -667,12 +667,63 @@ test "a designer's own books are never alike, and LIST has a line for each pair 
 test "a bad name or a missing book is refused, and leaves the connection open" {
   with_everyone(() => {
     expect send("ann", "BOOK Dune DRAFT 2027-02-30 {moon}") == "ERR bad_name\n"
+    expect send("ann", "BOOK dune SERIES a_b") == "ERR bad_name\n"
     expect send("ann", "BOOK {"a".repeat(41)} WITHDRAW") == "ERR bad_name\n"
+    expect send("ann", "BOOK dune SERIES saga DRAFT 2027-02-30 {moon}") == "ERR bad_date\n"
+    expect send("ann", "BOOK dune SERIES saga") == "ERR no_such_book\n"
     expect send("ann", "BOOK dune LIST") == "ERR no_such_book\n"
     expect send("ann", "BOOK - LIST") == "ERR no_such_book\n"
     change("ann", "BOOK dune WITHDRAW")
     expect send("ann", "LIST") == "OK 0\n"
     expect_closed("ann", "BOOK dune SEEN 0\n", "unknown_command")
+  })
+}
+
+test "books in one series aren't alike, and a book keeps its series through a new draft" {
+  with_everyone(() => {
+    change("ann", "BOOK one SERIES saga {moon_draft}")
+    change("bo", "BOOK two SERIES saga {moon_draft}")
+    change("bo", "BOOK two DRAFT 2027-10-05 {retouched_moon}")
+
+    _ = after_ok(send("cy", "BOOK lone {moon_draft}"))
+    expect receive("ann") == "ALIKE 1 cy 2027-09-14 palette,layout 0 one lone\n"
+    expect receive("bo") == "ALIKE 1 cy 2027-09-14 palette,layout 311 two lone\n"
+    change(
+      "bo",
+      "BOOK two SERIES -",
+      ann: "ALIKE 2 bo 2027-10-05 palette,layout 311 one two",
+      bo: "ALIKE 2 ann 2027-09-14 palette,layout 311 two one",
+    )
+  })
+}
+
+test "a change of series starts and ends resemblances, and a withdrawal forgets the series" {
+  with_everyone(() => {
+    change("ann", "BOOK one SERIES saga {moon_draft}")
+    for (request, notice) in [
+      (moon_draft, "ALIKE 1 bo 2027-09-14 palette,layout 0 one two\n"),
+      ("SERIES other", ""),
+      ("SERIES saga", "APART 2 bo series one two\n"),
+      ("WITHDRAW", ""),
+      ("DRAFT 2027-12-13 {moon}", "ALIKE 3 bo 2027-12-13 palette,layout 0 one two\n"),
+      ("SERIES saga DRAFT 2027-12-14 {moon}", "APART 4 bo dates one two\n"),
+      ("SERIES - DRAFT 2027-09-14 {sun}", ""),
+    ] {
+      _ = after_ok(send("bo", "BOOK two {request}"))
+      expect receive("ann") == notice
+    }
+  })
+}
+
+test "a SERIES from a superseded connection is refused, even with no such book or a bad disk" {
+  request = each("dune SERIES saga", "emma SERIES saga", "dune SERIES saga {moon_draft}")
+  fault = each<scenarios.DiskFault>(:ok, :error)
+  with_ann_on(3, () => {
+    expect send("A2", "BOOK dune {sun_draft}") == "OK\n"
+    set_disk_fault(fault)
+    _ = send("A3", "BOOK dune {sea_draft}")
+    expect send("A1", "BOOK dune SERIES Saga") == "ERR bad_name\n"
+    expect_closed("A1", "BOOK {request}\n", "superseded")
   })
 }
 

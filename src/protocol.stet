@@ -1,6 +1,6 @@
 // The lines that a designer sends and receives. README.md describes them.
 import time
-import ./cover { BookPair, Likeness }
+import ./cover { BookPair, Likeness, Series }
 import ./grid
 import ./inboxes { Backlog }
 import ./state { Draft }
@@ -9,9 +9,11 @@ import ./state { Draft }
 pub const max_line_size = 7 * grid.max_side * grid.max_side + 256
 
 const max_name_size = 40
+const no_series = "-"
 
 pub type Request =
-  | publish(book: Text, draft: Draft)
+  | publish(book: Text, series: Series?, draft: Draft)  // With none, the book keeps its series.
+  | set_series(book: Text, series: Series)
   | withdraw(book: Text)
   | list(only: Text?)  // one book, or all of them
   | seen(Int)
@@ -28,10 +30,13 @@ pub fn parse(line: [u8]) -> Request {
   text = line.utf8() else fail BadRequest.unknown_command
   words = text.words().list()
   match words {
-    ["DRAFT", ..] => :publish(cover.plain_book, parse_draft(words[1..]))
+    ["DRAFT", ..] => :publish(cover.plain_book, none, parse_draft(words[1..]))
     ["WITHDRAW"] => :withdraw(cover.plain_book)
     ["LIST"] => :list(none)
-    ["BOOK", book, "DRAFT", ..] => :publish(parse_name(book), parse_draft(words[3..]))
+    ["BOOK", book, "DRAFT", ..] => :publish(parse_name(book), none, parse_draft(words[3..]))
+    ["BOOK", book, "SERIES", series] => :set_series(parse_name(book), parse_series(series))
+    ["BOOK", book, "SERIES", series, "DRAFT", ..] =>
+      :publish(parse_name(book), parse_series(series), parse_draft(words[5..]))
     ["BOOK", book, "WITHDRAW"] => :withdraw(parse_name(book))
     ["BOOK", book, "LIST"] => :list(parse_name(book))
     ["SEEN", ..] => :seen(parse_number(words[1..]) else fail BadRequest.bad_number)
@@ -43,6 +48,10 @@ fn parse_name(word: Str) -> Text {
   is_spelled_right = word.bytes.all(c => c is 'a'..='z' | '0'..='9' | '-')
   if not is_spelled_right or word.size > max_name_size { fail BadRequest.bad_name }
   word
+}
+
+fn parse_series(word: Str) -> Series {
+  if word == no_series { :standalone } else { :named(parse_name(word)) }
 }
 
 fn parse_draft(words: [Str]) -> Draft {

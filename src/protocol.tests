@@ -9,6 +9,8 @@ test "any bytes after a command are read or refused, without a panic" (rest: Lis
     "BOOK ",
     "BOOK a ",
     "BOOK a DRAFT ",
+    "BOOK a SERIES ",
+    "BOOK a SERIES b DRAFT ",
   )
   line = concat([command, rest])
   _ = parse_hello(line)
@@ -25,10 +27,25 @@ test "a name has 1 to 40 lowercase letters, digits and hyphens" {
   expect parse("BOOK {good} WITHDRAW") == :withdraw(good)
 
   bad = each("Dune", "a_b", "a.b", "`", "\{", "/", ":", "é", "a".repeat(41))
-  expect parse("BOOK {bad} {each("WITHDRAW", "LIST", "DRAFT")}") fails :bad_name
+  expect parse(
+    "BOOK {bad} {each("WITHDRAW", "LIST", "DRAFT", "SERIES a", "SERIES a DRAFT")}"
+  ) fails :bad_name
+  expect parse("BOOK a SERIES {bad}{each("", " DRAFT")}") fails :bad_name
 }
 
 test "any other line that begins with BOOK is an unknown command, even if its name is bad" {
-  rest = each("", "a", "LIST", "A list", "A LIST all", "a WITHDRAW b", "a SEEN 0", "a BOOK b LIST")
+  rest = each(
+    "",
+    "a",
+    "LIST",
+    "A list",
+    "A LIST all",
+    "a WITHDRAW b",
+    "a SEEN 0",
+    "a BOOK b LIST",
+    "A SERIES",
+    "a SERIES B LIST",
+    "a SERIES DRAFT 2027-09-14 000000",
+  )
   expect parse("BOOK {rest}") fails :unknown_command
 }

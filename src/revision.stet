@@ -5,8 +5,8 @@
 import ./cover { are_alike, book_pair, BookPair, Cover, Likeness, likeness, resembles }
 import ./cover_tree { contents, Tree }
 
-// Why a resemblance ended. If both the looks and the dates moved apart, it's `looks`.
-pub type Parting = looks | dates | withdrawn
+// Why a resemblance ended. It's the first that's true of withdrawn, looks, dates and series.
+pub type Parting = looks | dates | withdrawn | series
 
 // Both `parted` and `apart` are sent as APART. Only data from before there were books has `apart`.
 pub type News =
@@ -113,7 +113,8 @@ fn parting(after: Cover?, other: Cover) -> Parting {
   claim result == right_reason(after, other)
 
   own = after else return :withdrawn
-  if cover.distance(own, other) > cover.max_distance { :looks } else { :dates }
+  if cover.distance(own, other) > cover.max_distance { return :looks }
+  if cover.days_apart(own, other) > cover.max_days_apart { :dates } else { :series }
 }
 
 // ## What the claims mean
@@ -191,7 +192,9 @@ spec fn is_like(version: Cover?, other: Cover) -> Bool {
 spec fn right_reason(after: Cover?, other: Cover) -> Parting {
   match after {
     none => :withdrawn
-    some(own) => if cover.exact_distance(own, other) <= 5_000 { :dates } else { :looks }
+    some(own) if cover.exact_distance(own, other) > 5_000 => :looks
+    some(own) if cover.exact_days_apart(own, other) > 90 => :dates
+    some(_) => :series
   }
 }
 
@@ -199,6 +202,7 @@ spec fn is_true_reason(reason: Parting, after: Cover?, other: Cover) -> Bool {
   match reason {
     :looks => after is some(own) and cover.exact_distance(own, other) > 5_000
     :dates => after is some(own) and cover.exact_days_apart(own, other) > 90
+    :series => after is some(own) and cover.in_one_series(own.series, other.series)
     :withdrawn => after is none
   }
 }

@@ -5,6 +5,7 @@ fn shaded(designer: Str, shade: i16, day: Int = 0) -> Cover {
   var made = Cover {
     designer,
     book: "-",
+    series: :standalone,
     due: time.Date.from_day_number(day),
     palette: [0; 27],
     layout: [0; 54],
@@ -14,9 +15,12 @@ fn shaded(designer: Str, shade: i16, day: Int = 0) -> Cover {
   made
 }
 
-// Returns what everyone hears of ann's revision, while bo's shade is 0 and cy's is 8,000.
+fn in_saga(each: Cover) -> Cover { Cover { ..each, series: :named("saga") } }
+
+// Returns what everyone hears of ann's revision, while bo's shade is 0 and cy's is 8,000. Bo's book
+// is in the series saga.
 fn heard(before: Cover?, after: Cover?) -> List<Text> {
-  var tree = cover_tree.build([shaded("bo", 0), shaded("cy", 8_000)])
+  var tree = cover_tree.build([in_saga(shaded("bo", 0)), shaded("cy", 8_000)])
   if before is some(own) { tree = tree.adding(own) }
   notices(tree, before, after).map(notice => match notice.news {
     :alike(other) => "{notice.reader}: like {other.designer} {other.due} {other.qualities}"
@@ -39,6 +43,9 @@ test "both designers hear why a resemblance ended" {
     (some(shaded("ann", -5_001)), "looks"),
     (some(shaded("ann", -5_001, day: 91)), "looks"),
     (some(shaded("ann", -5_000, day: 91)), "dates"),
+    (some(in_saga(shaded("ann", -5_001, day: 91))), "looks"),
+    (some(in_saga(shaded("ann", -5_000, day: 91))), "dates"),
+    (some(in_saga(shaded("ann", -5_000, day: 90))), "series"),
     (none, "withdrawn"),
   )
   expect heard(shaded("ann", 0), after) == ["ann: unlike bo {reason}", "bo: unlike ann {reason}"]

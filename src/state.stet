@@ -2,7 +2,7 @@
 import time
 import server/saved_state
 import server/store
-import ./cover { Cover, Likeness }
+import ./cover { Cover, Likeness, Series }
 import ./cover_tree { contents, Tree }
 import ./grid { Grid }
 import ./inboxes { Inboxes }
@@ -13,17 +13,26 @@ const max_books_each = 50
 const only_row = 0
 
 pub data Draft { due: time.Date, artwork: Grid }
+pub Draft is store.Row
+
 pub type Refusal = superseded | no_such_book | too_many_books | too_many_drafts
 
 // A designer, and their name for the book.
 type BookKey = (Text, Text)
 
+data Book { draft: Draft, series: Series }
+
+Book is store.Row {
+  version = 2
+  fn upgrade(take old: Draft) -> Book { Book { draft: old, series: :standalone } }
+}
+
 pub type State {
   pub inboxes: Inboxes = Inboxes.new(),
-  drafts: store.Table<BookKey, Draft> = store.Table(max_rows: max_drafts),
+  books: store.Table<BookKey, Book> = store.Table(max_rows: max_drafts),
 
   // The one row here has the cover of each draft. It isn't saved, but as a table it's rolled back
-  // along with the drafts if a change fails.
+  // along with the books if a change fails.
   index: store.Table<Int, Tree, store.Unsaved> = store.Table(),
 
   // By designer, the roster's number for the connection that made their latest revision. Only here
@@ -32,7 +41,9 @@ pub type State {
   revisers: store.Table<Text, Int, store.Unsaved> = store.Table(),
 }
 
-pub State is store.Tables { drafts as store.key_version(2, by: plain_book_of) }
+pub State is store.Tables {
+  books as store.named("drafts").key_version(2, by: plain_book_of)
+}
 
 // Before there were books, a draft's key was its designer.
 fn plain_book_of(designer: Text) -> BookKey? { (designer, cover.plain_book) }
@@ -44,10 +55,10 @@ pub State is saved_state.Stored {
   fn rules(before: State, after: State, edit tx: saved_state.Tx) {
     tx.guard_rule(
       "the index has as many covers as there are drafts",
-      after.tree().size() == after.drafts.size(),
+      after.tree().size() == after.books.size(),
     )
 
-    only_own_draft = after.drafts.all_changes(before.drafts, (key, _, _) => key.0 == tx.user_id)
+    only_own_draft = after.books.all_changes(before.books, (key, _, _) => key.0 == tx.user_id)
     kept_drafts = tx.keeps_rule("only its designer can replace or withdraw a draft", only_own_draft)
     proved require kept_drafts
 
@@ -72,21 +83,21 @@ pub State is saved_state.Stored {
 }
 
 fn State.tree(self) -> Tree {
-  claim if @is_indexed() { are_latest(contents(result), @drafts) }
+  claim if @is_indexed() { are_latest(contents(result), @books) }
 
   if @index.get(only_row) is some(tree) { return tree }
   cover_tree.build(@latest_covers())
 }
 
 fn State.latest_covers(self) -> List<Cover> {
-  claim are_latest(result, @drafts)
+  claim are_latest(result, @books)
 
-  keys = @drafts.keys_in(:all)
+  keys = @books.keys_in(:all)
   var covers = List<Cover>()
   for done, key in keys {
     invariant every each: Cover {
       covers.count_of(each)
-        == if is_latest(each, @drafts) and keys[..done].has(key_of(each)) { 1 } else { 0 }
+        == if is_latest(each, @books) and keys[..done].has(key_of(each)) { 1 } else { 0 }
     }
 
     covers.push(@cover_of(key) else panic("it's in the table"))
@@ -99,27 +110,27 @@ fn State.latest_covers(self) -> List<Cover> {
 pub fn State.keep_index(edit self) { @index.put(only_row, @tree()) }
 
 fn State.cover_of(self, key: BookKey) -> Cover? {
-  claim (result is none) == (@drafts.row(key) is none)
+  claim (result is none) == (@books.row(key) is none)
   claim if result is some(own) { key_of(own) == key }
   claim every each: Cover {
-    (result == each) == (key_of(each) == key and is_latest(each, @drafts))
+    (result == each) == (key_of(each) == key and is_latest(each, @books))
   }
 
-  draft = try @drafts.get(key)
-  cover.measure(key.0, key.1, draft.due, draft.artwork)
+  Book { draft, series } = try @books.get(key)
+  cover.measure(key.0, key.1, series, draft.due, draft.artwork)
 }
 
 // Returns the keys of the designer's books, or of the only one that's asked for.
 fn State.books_of(self, designer: Str, only: Text?) -> List<BookKey> {
-  name = only else return @drafts.keys_in(:under(designer))
-  if not @drafts.has((designer, name)) { fail Refusal.no_such_book }
+  name = only else return @books.keys_in(:under(designer))
+  if not @books.has((designer, name)) { fail Refusal.no_such_book }
   [(designer, name)]
 }
 
 // Returns the covers that resemble any of the designer's, or only that book's, closest first.
 pub fn State.likenesses(self, designer: Str, only: Text?) -> List<Likeness> {
-  claim fails == (only is some(name) and @drafts.row((designer, name)) is none)
-  claim if succeeds and @is_indexed() { lists_lookalikes(result, designer, only, @drafts) }
+  claim fails == (only is some(name) and @books.row((designer, name)) is none)
+  claim if succeeds and @is_indexed() { lists_lookalikes(result, designer, only, @books) }
   claim if succeeds {
     every i in 1..result.size { result[i - 1].distance <= result[i].distance }
   }
@@ -140,31 +151,67 @@ pub fn State.likenesses(self, designer: Str, only: Text?) -> List<Likeness> {
   found
 }
 
-// Makes this the book's latest draft. `from` is the number of the connection that sent it.
-pub fn State.publish(edit self, designer: Str, from: Int, name: Str, draft: Draft) {
+// Makes this the book's latest draft. The book keeps its series, unless one is given. `from` is the
+// number of the connection that sent it.
+pub fn State.publish(
+  edit self,
+  designer: Str,
+  from: Int,
+  name: Str,
+  draft: Draft,
+  series: Series? = none,
+) {
   claim if (old self).is_superseded(designer, from) {
     fails Refusal.superseded
-  } else if (old @drafts).row((designer, name)) is not none {
+  } else if (old @books).row((designer, name)) is not none {
     succeeds
-  } else if (old @drafts).count_in(:under(designer)) >= 50 {
+  } else if (old @books).count_in(:under(designer)) >= 50 {
     fails Refusal.too_many_books
-  } else if old @drafts.size() >= 2_000 {
+  } else if old @books.size() >= 2_000 {
     fails Refusal.too_many_drafts
   } else {
     succeeds
   }
 
   claim if fails { identical(self, old self) }
-  claim if succeeds { identical(@drafts.row((designer, name)), some(draft)) }
+  claim if succeeds {
+    @books.row((designer, name)) is some(book)
+      and identical(book.draft, draft)
+      and book.series == match (series, (old @books).row((designer, name))) {
+        (some(given), _) => given
+        (none, some(was)) => was.series
+        (none, none) => :standalone
+      }
+  }
+
   claim if succeeds { @revisers.row(designer) == from }
 
   @refuse_superseded(designer, from)
-  if not @drafts.has((designer, name)) {
-    if @drafts.count_under(designer) >= max_books_each { fail Refusal.too_many_books }
-    if @drafts.size() >= max_drafts { fail Refusal.too_many_drafts }
+  earlier_series = @books.read((designer, name), book => copy book.series)
+  if earlier_series is none {
+    if @books.count_under(designer) >= max_books_each { fail Refusal.too_many_books }
+    if @books.size() >= max_drafts { fail Refusal.too_many_drafts }
   }
 
-  @revise(designer, from, name, draft)
+  @revise(designer, from, name, Book { draft, series: series else earlier_series else :standalone })
+}
+
+// Moves a book that has a draft into this series, or out of any.
+pub fn State.set_series(edit self, designer: Str, from: Int, name: Str, series: Series) {
+  claim if (old self).is_superseded(designer, from) {
+    fails Refusal.superseded
+  } else if (old @books).row((designer, name)) is some(was) {
+    succeeds and identical(@books.row((designer, name)), some(Book { ..was, series }))
+  } else {
+    fails Refusal.no_such_book
+  }
+
+  claim if fails { identical(self, old self) }
+  claim if succeeds { @revisers.row(designer) == from }
+
+  @refuse_superseded(designer, from)
+  book = @books.get((designer, name)) else fail Refusal.no_such_book
+  @revise(designer, from, name, Book { ..book, series })
 }
 
 // Removes the book, if the designer has it.
@@ -172,7 +219,7 @@ pub fn State.withdraw(edit self, designer: Str, from: Int, name: Str) {
   claim if (old self).is_superseded(designer, from) { fails Refusal.superseded } else { succeeds }
   claim if fails { identical(self, old self) }
   claim if succeeds {
-    @drafts.row((designer, name)) is none and @revisers.row(designer) == from
+    @books.row((designer, name)) is none and @revisers.row(designer) == from
   }
 
   @refuse_superseded(designer, from)
@@ -183,12 +230,12 @@ pub fn State.refuse_superseded(self, designer: Str, from: Int) {
   if @revisers.get(designer) is some(latest) and from < latest { fail Refusal.superseded }
 }
 
-// The draft and its notices are saved in one change, so a crash can't keep one without the other.
-fn State.revise(edit self, designer: Str, from: Int, name: Str, draft: Draft?) {
+// The book and its notices are saved in one change, so a crash can't keep one without the other.
+fn State.revise(edit self, designer: Str, from: Int, name: Str, book: Book?) {
   proved require not @is_superseded(designer, from)
   claim @revisers.row(designer) == from and @revisers.differs_only_at(old @revisers, designer)
-  claim identical(@drafts.row((designer, name)), draft)
-  claim @drafts.differs_only_at(old @drafts, (designer, name))
+  claim identical(@books.row((designer, name)), book)
+  claim @books.differs_only_at(old @books, (designer, name))
   claim if (old self).is_indexed() { @is_indexed() }
   claim if (old self).is_indexed() and (old @inboxes).is_valid() {
     @announces_revision(old self, designer)
@@ -199,7 +246,7 @@ fn State.revise(edit self, designer: Str, from: Int, name: Str, draft: Draft?) {
   var tree = @tree()
   key: BookKey = (designer, name)
   before = @cover_of(key)
-  if draft is some(latest) { @drafts.put(key, latest) } else { @drafts.remove(key) }
+  if book is some(latest) { @books.put(key, latest) } else { @books.remove(key) }
   after = @cover_of(key)
 
   @inboxes.deliver_all(revision.notices(tree, before, after))
@@ -211,40 +258,42 @@ fn State.revise(edit self, designer: Str, from: Int, name: Str, draft: Draft?) {
 
 // ## What the claims mean
 
-type Drafts = store.Table<BookKey, Draft>
+type Books = store.Table<BookKey, Book>
 
 spec fn key_of(each: Cover) -> BookKey { (each.designer, each.book) }
 
-spec fn is_latest(each: Cover, drafts: Drafts) -> Bool {
-  drafts.row(key_of(each)) is some(draft) and cover.is_cover_of(each, draft.due, draft.artwork)
+spec fn is_latest(each: Cover, books: Books) -> Bool {
+  books.row(key_of(each)) is some(book)
+    and each.series == book.series
+    and cover.is_cover_of(each, book.draft.due, book.draft.artwork)
 }
 
 // These are the covers of the books' latest drafts, once each, and no others.
-spec fn are_latest(covers: [Cover], drafts: Drafts) -> Bool {
+spec fn are_latest(covers: [Cover], books: Books) -> Bool {
   every each: Cover {
-    covers.count_of(each) == if is_latest(each, drafts) { 1 } else { 0 }
+    covers.count_of(each) == if is_latest(each, books) { 1 } else { 0 }
   }
 }
 
 // This is true after any start, whatever was saved, since there's no tree until one is built.
 spec fn State.is_indexed(self) -> Bool {
-  if @index.row(only_row) is some(tree) { are_latest(contents(tree), @drafts) }
+  if @index.row(only_row) is some(tree) { are_latest(contents(tree), @books) }
 }
 
 // This is the cover of the book's draft, or none if there's no such book.
-spec fn is_current(version: Cover?, key: BookKey, drafts: Drafts) -> Bool {
+spec fn is_current(version: Cover?, key: BookKey, books: Books) -> Bool {
   match version {
-    some(own) => key_of(own) == key and is_latest(own, drafts)
-    none => drafts.row(key) is none
+    some(own) => key_of(own) == key and is_latest(own, books)
+    none => books.row(key) is none
   }
 }
 
 // For each book that's asked for, the list has each latest draft that resembles it once. It has no
 // others.
-spec fn lists_lookalikes(listed: [Likeness], designer: Str, only: Text?, drafts: Drafts) -> Bool {
+spec fn lists_lookalikes(listed: [Likeness], designer: Str, only: Text?, books: Books) -> Bool {
   (every own: Cover {
     every other: Cover {
-      if is_asked_for(key_of(own), designer, only) and is_alike_pair(own, other, drafts) {
+      if is_asked_for(key_of(own), designer, only) and is_alike_pair(own, other, books) {
         listed.count(
           about => about.designer == other.designer and cover.names_books(about.books, own, other)
         ) == 1
@@ -255,7 +304,7 @@ spec fn lists_lookalikes(listed: [Likeness], designer: Str, only: Text?, drafts:
       any own: Cover {
         any other: Cover {
           is_asked_for(key_of(own), designer, only)
-            and is_alike_pair(own, other, drafts)
+            and is_alike_pair(own, other, books)
             and cover.describes(about, own, other)
         }
       }
@@ -266,8 +315,8 @@ spec fn is_asked_for(key: BookKey, designer: Str, only: Text?) -> Bool {
   key.0 == designer and (only is none or only == key.1)
 }
 
-spec fn is_alike_pair(own: Cover, other: Cover, drafts: Drafts) -> Bool {
-  is_latest(own, drafts) and is_latest(other, drafts) and cover.are_alike(own, other)
+spec fn is_alike_pair(own: Cover, other: Cover, books: Books) -> Bool {
+  is_latest(own, books) and is_latest(other, books) and cover.are_alike(own, other)
 }
 
 // A revision has been accepted from a connection of theirs that signed in after this one.
@@ -285,9 +334,9 @@ spec fn State.keeps_superseded(self, before: State, designer: Str) -> Bool {
     }
 }
 
-// No draft has changed, and nobody has been given a notice.
+// No book has changed, and nobody has been given a notice.
 spec fn State.has_no_news_since(self, before: State) -> Bool {
-  (every key: BookKey { identical(@drafts.row(key), before.drafts.row(key)) })
+  (every key: BookKey { identical(@books.row(key), before.books.row(key)) })
     and every designer: Text { @inboxes.given(designer) == before.inboxes.given(designer) }
 }
 
@@ -308,10 +357,10 @@ spec data Revision {
 spec fn State.is_after(self, before: State, designer: Str, revised: Revision) -> Bool {
   Revision { key, covers, was, now, told } = revised
   key.0 == designer
-    and @drafts.differs_only_at(before.drafts, key)
-    and are_latest(covers, before.drafts)
-    and is_current(was, key, before.drafts)
-    and is_current(now, key, @drafts)
+    and @books.differs_only_at(before.books, key)
+    and are_latest(covers, before.books)
+    and is_current(was, key, before.books)
+    and is_current(now, key, @books)
     and revision.is_the_news(told, covers, was, now)
     and @inboxes.received(before.inboxes, told)
 }

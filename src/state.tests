@@ -17,6 +17,7 @@ fn alike_pairs(latest: Map<BookKey, Cover>) -> Set<(BookKey, BookKey)> {
   for own, a in latest {
     for other, b in latest {
       if own.0 == other.0 or time.days_between(a.due, b.due).abs() > 90 { continue }
+      if a.series is :named(series) and b.series == :named(series) { continue }
       var gap = 0
       for i, share in a.palette { gap += (Int(share) - b.palette[i]).abs() }
       for i, zone in a.layout { gap += (Int(zone) - b.layout[i]).abs() }
@@ -49,17 +50,30 @@ test "what designers have heard is what comparing every pair finds, and nothing 
   var rng = random.new(each(1, 2, 3)), state = State {}
   var latest = Map<BookKey, Cover>(), believed = Set<(BookKey, BookKey)>()
   (count, names) = each<(Int, List<Text>)>((30, ["-"]), (11, ["-", "dune", "emma"]))
+  choices: List<Series> = [:standalone, :named("saga"), :named("epic")]
   designers = List.filled_by(count, i => "designer-{i}")
   for step in 0..300 {
     designer = designers[rng.below(designers.size)]
     name = names[rng.below(names.size)]
-    if rng.below(6) == 0 {
-      state.withdraw(designer, 1, name)
-      latest.swap_remove((designer, name))
-    } else {
-      draft = random_draft(edit rng)
-      state.publish(designer, 1, name, draft)
-      latest[(designer, name)] = cover.measure(designer, name, draft.due, draft.artwork)
+    series = choices[rng.below(choices.size)]
+    match rng.below(7) {
+      0 => {
+        state.withdraw(designer, 1, name)
+        latest.swap_remove((designer, name))
+      }
+      1 => if edit latest.get((designer, name)) is some(book) {
+        state.set_series(designer, 1, name, series)
+        book.series = series
+      } else {
+        expect state.set_series(designer, 1, name, series) fails :no_such_book
+      }
+      else => {
+        draft = random_draft(edit rng)
+        given = if rng.below(3) == 0 { some(series) } else { none }
+        state.publish(designer, 1, name, draft, given)
+        kept = given else latest.get((designer, name))?.series else :standalone
+        latest[(designer, name)] = cover.measure(designer, name, kept, draft.due, draft.artwork)
+      }
     }
 
     if step % 100 == 99 { state.index.clear() }  // This is what a restart does.
@@ -78,6 +92,8 @@ test "what designers have heard is what comparing every pair finds, and nothing 
 fn plain_draft(day: Int) -> Draft {
   Draft { due: time.Date.from_day_number(day), artwork: grid_of("000000") }
 }
+
+fn plain_book(day: Int) -> Book { Book { draft: plain_draft(day), series: :standalone } }
 
 test "a full broker takes revisions, but no new designer until one withdraws" {
   var state = State {}
@@ -107,6 +123,7 @@ test "a designer with 50 books may revise them, but not add one, however full th
 
   expect state.publish("ann", 3, "-", plain_draft(0)) fails :too_many_books
   state.publish("ann", 2, "b0", plain_draft(1))
+  state.set_series("ann", 2, "b0", :named("saga"))
   expect state.publish("ann", 1, "-", plain_draft(0)) fails :superseded
   state.withdraw("ann", 2, "b1")
   state.publish("ann", 2, "-", plain_draft(0))
@@ -128,14 +145,14 @@ fn broken_rule(caller: Str, change: fn(edit State)) -> Text? {
 }
 
 test "a change that leaves a draft out of the index is refused" {
-  expect broken_rule("cy", (edit state) => state.drafts.put(("cy", "-"), plain_draft(0)))
+  expect broken_rule("cy", (edit state) => state.books.put(("cy", "-"), plain_book(0)))
     == "the index has as many covers as there are drafts"
 }
 
-test "a change to someone else's draft is refused" {
+test "a change to someone else's draft or series is refused" {
   caller = each("ann", "bo", "")
-  draft = each(some(plain_draft(1)), none)
-  expect broken_rule(caller, (edit state) => state.revise("ann", 1, "-", draft))
+  book = each(some(plain_book(1)), some(Book { ..plain_book(0), series: :named("saga") }), none)
+  expect broken_rule(caller, (edit state) => state.revise("ann", 1, "-", book))
     == if caller == "ann" {
       none
     } else {

@@ -139,8 +139,12 @@ fn read_request(edit connection: listener.Connection, seat: Seat, sent: Int) -> 
 // Each change is made for the caller, so that the store's rules know whose rows it may touch.
 fn respond(caller: VerifiedUser, connection_number: Int, request: Request) -> Text {
   // It only makes the change that was asked for.
-  claim before State.publish(_, _, from, name, draft) {
-    request == :publish(name, draft) and from == connection_number
+  claim before State.publish(_, _, from, name, draft, series) {
+    request == :publish(name, series, draft) and from == connection_number
+  }
+
+  claim before State.set_series(_, _, from, name, series) {
+    request == :set_series(name, series) and from == connection_number
   }
 
   claim before State.withdraw(_, _, from, name) {
@@ -150,7 +154,8 @@ fn respond(caller: VerifiedUser, connection_number: Int, request: Request) -> Te
   claim before Inboxes.mark_seen(_, _, number) { request is :seen(asked) and number == asked }
 
   // A change is only confirmed once it has been made and saved.
-  claim if succeeds and request is :publish(_, _) { State.publish returned _ }
+  claim if succeeds and request is :publish(..) { State.publish returned _ }
+  claim if succeeds and request is :set_series(..) { State.set_series returned _ }
   claim if succeeds and request is :withdraw(_) { State.withdraw returned _ }
   claim if succeeds and request is :seen(_) { Inboxes.mark_seen returned _ }
   claim if succeeds and request is not :list(_) { saved_state.Database.change returned _ }
@@ -167,14 +172,20 @@ fn respond(caller: VerifiedUser, connection_number: Int, request: Request) -> Te
 
   // The change tests this too, but after a disk error the store runs none, and `down` would invite
   // the client to send a stale draft again.
-  if request is :publish(_, _) | :withdraw(_) {
+  if request is :publish(..) | :set_series(..) | :withdraw(_) {
     database.state().refuse_superseded(caller.user, connection_number)
   }
 
   by = rules.verified_user(caller)
   match request {
-    :publish(name, draft) =>
-      database.change(by, (state, tx) => state.publish(tx.user_id, connection_number, name, draft))
+    :publish(name, series, draft) => database.change(
+      by,
+      (state, tx) => state.publish(tx.user_id, connection_number, name, draft, series),
+    )
+    :set_series(name, series) => database.change(
+      by,
+      (state, tx) => state.set_series(tx.user_id, connection_number, name, series),
+    )
     :withdraw(name) =>
       database.change(by, (state, tx) => state.withdraw(tx.user_id, connection_number, name))
     :seen(number) => database.change(by, (state, tx) => state.inboxes.mark_seen(tx.user_id, number))

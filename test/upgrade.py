@@ -74,6 +74,10 @@ try:
     bo.hears("ALIKE 1 ann 2027-09-14 palette,layout 0")
     ann.expect("LIST", "OK 1", "bo 2027-09-14 palette,layout 0")
     ann.expect(f"DRAFT 2027-09-14 {DUSK}", "OK")
+    ann.expect("BOOK - SERIES saga", "OK")
+    bo.expect("LIST", "OK 1", "ann 2027-09-14 palette,layout 311")
+    bo.expect("BOOK - SERIES saga", "OK", "APART 2 ann series")
+    ann.hears("APART 2 bo series")
 
     # What was upgraded, and what has changed since, both survive another restart.
     server.kill()
@@ -81,8 +85,8 @@ try:
     server = start()
     assert server.stdout.readline().startswith(b"listening")
     ann, cy, di = Designer("ann"), Designer("cy"), Designer("di")
-    ann.hears("ALIKE 1 bo 2027-09-14 palette,layout 0")
-    ann.expect("LIST", "OK 1", "bo 2027-09-14 palette,layout 311")
+    ann.hears("ALIKE 1 bo 2027-09-14 palette,layout 0", "APART 2 bo series")
+    ann.expect("BOOK - SERIES -", "OK", "ALIKE 3 bo 2027-09-14 palette,layout 311")
     cy.hears("APART 2 di dates")
     di.hears("ALIKE 1 cy 2027-09-14 palette,layout 0", "APART 2 cy dates")
     di.expect("DRAFT 2027-09-15 c02000 c02000 ffd040", "OK")
