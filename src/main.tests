@@ -618,6 +618,7 @@ test "notices name both books, and a change to one book leaves the others alone"
 
     change("ann", "BOOK 1984 DRAFT 2027-10-05 {sun}")
     change("ann", "WITHDRAW")
+    expect send("ann", "BOOKS") == "OK 2\n1984 2027-10-05 - 0\ndune 2027-10-05 - 1\n"
     change(
       "ann",
       "BOOK dune WITHDRAW",
@@ -674,7 +675,7 @@ test "a bad name or a missing book is refused, and leaves the connection open" {
     expect send("ann", "BOOK dune LIST") == "ERR no_such_book\n"
     expect send("ann", "BOOK - LIST") == "ERR no_such_book\n"
     change("ann", "BOOK dune WITHDRAW")
-    expect send("ann", "LIST") == "OK 0\n"
+    for request in ["LIST", "BOOKS"] { expect send("ann", request) == "OK 0\n" }
     expect_closed("ann", "BOOK dune SEEN 0\n", "unknown_command")
   })
 }
@@ -694,6 +695,11 @@ test "books in one series aren't alike, and a book keeps its series through a ne
       ann: "ALIKE 2 bo 2027-10-05 palette,layout 311 one two",
       bo: "ALIKE 2 ann 2027-09-14 palette,layout 311 two one",
     )
+
+    if each(true, false) { kill() } else { power_loss() }
+    start([])
+    _ = come_back("ann", "ann again")
+    expect send("ann again", "BOOKS") == "OK 1\none 2027-09-14 saga 2\n"
   })
 }
 
@@ -712,6 +718,21 @@ test "a change of series starts and ends resemblances, and a withdrawal forgets 
       _ = after_ok(send("bo", "BOOK two {request}"))
       expect receive("ann") == notice
     }
+  })
+}
+
+test "superseding goes by designer, and a SERIES counts even if it changes nothing" {
+  with_server(() => {
+    for connection in ["A1", "A2"] { expect come_back("ann", connection) == "" }
+    expect send("A1", "BOOK dune {moon_draft}") == "OK\n"
+    expect send("A2", "BOOK emma SERIES saga") == "ERR no_such_book\n"
+    expect send("A1", "BOOK emma DRAFT 2027-08-01 {sun}") == "OK\n"
+    expect send("A2", "BOOK dune SERIES -") == "OK\n"
+
+    both = "OK 2\nemma 2027-08-01 - 0\ndune 2027-09-14 - 0\n"
+    expect send("A1", "BOOKS") == both
+    expect_closed("A1", "BOOK emma WITHDRAW\n", "superseded")
+    expect send("A2", "BOOKS") == both
   })
 }
 

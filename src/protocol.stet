@@ -3,7 +3,7 @@ import time
 import ./cover { BookPair, Likeness, Series }
 import ./grid
 import ./inboxes { Backlog }
-import ./state { Draft }
+import ./state { Draft, Summary }
 
 // A color takes seven bytes with its separator, and the rest is for the words before the grid.
 pub const max_line_size = 7 * grid.max_side * grid.max_side + 256
@@ -16,6 +16,7 @@ pub type Request =
   | set_series(book: Text, series: Series)
   | withdraw(book: Text)
   | list(only: Text?)  // one book, or all of them
+  | books
   | seen(Int)
 
 pub type BadRequest = unknown_command | bad_name | bad_date | bad_grid | bad_number
@@ -39,6 +40,7 @@ pub fn parse(line: [u8]) -> Request {
       :publish(parse_name(book), parse_series(series), parse_draft(words[5..]))
     ["BOOK", book, "WITHDRAW"] => :withdraw(parse_name(book))
     ["BOOK", book, "LIST"] => :list(parse_name(book))
+    ["BOOKS"] => :books
     ["SEEN", ..] => :seen(parse_number(words[1..]) else fail BadRequest.bad_number)
     else => fail BadRequest.unknown_command
   }
@@ -83,6 +85,16 @@ pub fn notice_lines(backlog: Backlog) -> Text {
 pub fn listing(likenesses: [Likeness]) -> Text {
   var reply = "OK {likenesses.size}\n"
   for likeness in likenesses { reply.add("{describe(likeness)}\n") }
+  reply
+}
+
+pub fn book_lines(summaries: [Summary]) -> Text {
+  var reply = "OK {summaries.size}\n"
+  for book in summaries {
+    series = if book.series is :named(name) { name[..] } else { no_series }
+    reply.add("{book.name} {book.due} {series} {book.lookalikes}\n")
+  }
+
   reply
 }
 

@@ -48,4 +48,5 @@ test "any other line that begins with BOOK is an unknown command, even if its na
     "a SERIES DRAFT 2027-09-14 000000",
   )
   expect parse("BOOK {rest}") fails :unknown_command
+  expect parse("BOOKS a") fails :unknown_command
 }

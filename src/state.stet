@@ -15,6 +15,7 @@ const only_row = 0
 pub data Draft { due: time.Date, artwork: Grid }
 pub Draft is store.Row
 
+pub data Summary { name: Text, due: time.Date, series: Series, lookalikes: Int }
 pub type Refusal = superseded | no_such_book | too_many_books | too_many_drafts
 
 // A designer, and their name for the book.
@@ -149,6 +150,22 @@ pub fn State.likenesses(self, designer: Str, only: Text?) -> List<Likeness> {
     each => (each.distance, each.designer[..], each.books.own[..], each.books.other[..])
   )
   found
+}
+
+// Returns a summary of each of the designer's books, by due date and then name.
+pub fn State.summaries(self, designer: Str) -> List<Summary> {
+  tree = @tree()
+  found = @books.keys_in(:under(designer)).map(key => {
+    own = @cover_of(key) else panic("it's in the table")
+    Summary {
+      name: own.book,
+      due: own.due,
+      series: own.series,
+      lookalikes: tree.lookalikes(own).size,
+    }
+  })
+
+  found.sorted_by(each => (each.due, each.name[..]))
 }
 
 // Makes this the book's latest draft. The book keeps its series, unless one is given. `from` is the

@@ -84,6 +84,9 @@ test "what designers have heard is what comparing every pair finds, and nothing 
         .map(each => pair_of(designer, each.designer, each.books))
         .sorted()
       == believed.keys().filter(((own, _)) => own.0 == designer).sorted()
+    for book in state.summaries(designer) {
+      expect book.lookalikes == believed.count(((own, _)) => own == (designer, book.name))
+    }
   }
 
   expect believed.size > 10

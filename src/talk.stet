@@ -158,7 +158,7 @@ fn respond(caller: VerifiedUser, connection_number: Int, request: Request) -> Te
   claim if succeeds and request is :set_series(..) { State.set_series returned _ }
   claim if succeeds and request is :withdraw(_) { State.withdraw returned _ }
   claim if succeeds and request is :seen(_) { Inboxes.mark_seen returned _ }
-  claim if succeeds and request is not :list(_) { saved_state.Database.change returned _ }
+  claim if succeeds and request is not :list(_) | :books { saved_state.Database.change returned _ }
 
   // A LIST is answered with all the lookalikes of the caller's own books, or of the one asked for.
   claim if succeeds and request is :list(asked) {
@@ -166,6 +166,14 @@ fn respond(caller: VerifiedUser, connection_number: Int, request: Request) -> Te
       and designer == caller.user
       and only == asked
       and last protocol.listing(listed) returned lines
+      and listed == found
+      and result == lines
+  }
+
+  claim if succeeds and request is :books {
+    last State.summaries(_, designer) returned found
+      and designer == caller.user
+      and last protocol.book_lines(listed) returned lines
       and listed == found
       and result == lines
   }
@@ -190,6 +198,7 @@ fn respond(caller: VerifiedUser, connection_number: Int, request: Request) -> Te
       database.change(by, (state, tx) => state.withdraw(tx.user_id, connection_number, name))
     :seen(number) => database.change(by, (state, tx) => state.inboxes.mark_seen(tx.user_id, number))
     :list(only) => return protocol.listing(database.state().likenesses(caller.user, only))
+    :books => return protocol.book_lines(database.state().summaries(caller.user))
   }
 
   "OK\n"

@@ -72,6 +72,7 @@ try:
     ann, bo = Designer("ann"), Designer("bo")
     ann.hears("ALIKE 1 bo 2027-09-14 palette,layout 0")
     bo.hears("ALIKE 1 ann 2027-09-14 palette,layout 0")
+    ann.expect("BOOKS", "OK 1", "- 2027-09-14 - 1")
     ann.expect("LIST", "OK 1", "bo 2027-09-14 palette,layout 0")
     ann.expect(f"DRAFT 2027-09-14 {DUSK}", "OK")
     ann.expect("BOOK - SERIES saga", "OK")
