@@ -604,7 +604,7 @@ fn change(actor: Str, line: Str, ann: Str = "", bo: Str = "", cy: Str = "") {
   }
 }
 
-fn counted(lines: [Str]) -> Text { "OK {lines.size}\n{lines.map(line => "{line}\n").join("")}" }
+fn counted(lines: [Text]) -> Text { "OK {lines.size}\n{lines.map(line => "{line}\n").join("")}" }
 
 test "notices name both books, and a change to one book leaves the others alone" {
   with_everyone(() => {
@@ -650,7 +650,7 @@ test "a designer's own books are never alike, and LIST has a line for each pair 
 
     _ = after_ok(send("cy", "BOOK dune {moon_draft}"))
     _ = receive("ann")
-    lines = [
+    lines: List<Text> = [
       "bo 2027-09-14 palette,layout 0",
       "bo 2027-09-14 palette,layout 0 emma -",
       "cy 2027-09-14 palette,layout 0 - dune",
@@ -748,6 +748,44 @@ test "a SERIES from a superseded connection is refused, even with no such book o
   })
 }
 
+// The old draft in the new series would be APART for `series`, and the new draft in no series would
+// be ALIKE to ann's second book.
+test "whatever fails, a series and a draft that are sent together are saved together" {
+  with_everyone(() => {
+    change("ann", "BOOK one SERIES saga {moon_draft}")
+    change("ann", "BOOK sun SERIES saga {sun_draft}")
+    _ = after_ok(send("bo", "BOOK two {moon_draft}"))
+    reply = simulate(() => send("bo", "BOOK two SERIES saga {sun_draft}"))
+    wait(10s)  // A slow save may outlast its connection.
+
+    _ = come_back("bo", "bo again")
+    outcome = come_back("ann", "ann again") + send("bo again", "BOOKS")
+    alike = "ALIKE 1 bo 2027-09-14 palette,layout 0 one two\n"
+    was_saved = outcome == "{alike}APART 2 bo looks one two\nOK 1\ntwo 2027-09-14 saga 0\n"
+    was_dropped = outcome == "{alike}OK 1\ntwo 2027-09-14 - 1\n"
+    expect was_saved or (was_dropped and not reply.contains("OK"))
+  })
+}
+
+test "designers who join a series at once each hear once that they've parted from the others" {
+  with_everyone(() => {
+    designers = ["ann", "bo", "cy"]
+    for designer in designers { _ = after_ok(send(designer, moon_draft)) }
+    for designer in designers { expect send(designer, "SEEN 2").ends_with("OK\n") }
+    replies = simulate(
+      only: [],
+      () => tasks.map(designers, designer => send(designer, "BOOK - SERIES saga")),
+    )
+
+    for i, designer in designers {
+      others = designers.filter(other => other != designer)
+      heard = (replies[i] + receive(designer)).replace("OK\n", "")
+      expect heard == "APART 3 {others[0]} series\nAPART 4 {others[1]} series\n"
+        or heard == "APART 3 {others[1]} series\nAPART 4 {others[0]} series\n"
+    }
+  })
+}
+
 // ## The whole broker against a plain model
 
 type Designer = ann | bo | cy
@@ -764,42 +802,123 @@ table Due   | date: Str    | day: Int {
   first_far | "2027-12-14" | 91
 }
 
-type Action = draft(Design, Due) | withdraw | see(u8) | reconnect | cut_power
+// These are in byte order.
+table Title | word: Str {
+  plain     | "-"
+  dune      | "dune"
+}
+
+table Line  | word: Str {
+  no_series | "-"
+  epic      | "epic"
+  saga      | "saga"
+}
+
+type Action =
+  | draft(Design, Due)
+  | withdraw
+  | draft_book(Title, Line?, Design, Due)
+  | move_book(Title, Line)
+  | withdraw_book(Title)
+  | see(u8)
+  | reconnect
+  | cut_power
+
 type Steps = List<(Designer, Action)> where it.size <= 16
 
-// `notices` has every line that the designer was ever sent, of which they've seen the first `seen`.
-data Desk { draft: (Design, Due)? = none, notices: List<Text> = [], seen: Int = 0 }
+data Work { design: Design, due: Due, line: Line }
 
-// Returns what the reader is told of the other's cover, or none if the two aren't alike.
-fn resemblance(desks: [Desk], reader: Designer, other: Designer) -> Text? {
-  (own_design, own_due) = try desks[Int(reader)].draft
-  (design, due) = try desks[Int(other)].draft
-  if reader == other or own_design.is_moon != design.is_moon or (own_due.day - due.day).abs() > 90 {
-    return none
+// `books` goes by title. `notices` has every line that the designer was ever sent, of which they've
+// seen the first `seen`.
+data Desk { books: List<Work?> = [none, none], notices: List<Text> = [], seen: Int = 0 }
+
+fn Desk.draft(edit self, title: Title, line: Line?, design: Design, due: Due) {
+  @books[Int(title)] = Work {
+    design,
+    due,
+    line: line else @books[Int(title)]?.line else :no_series,
+  }
+}
+
+// One of the reader's books, and one of another designer's.
+data Pair { reader: Designer, other: Designer, own: Title, theirs: Title }
+
+// Returns the reader's pairs, by the other designer, the reader's book and the other's.
+fn pairs_for(reader: Designer) -> List<Pair> {
+  var pairs = List<Pair>()
+  for other in Designer.all.filter(other => other != reader) {
+    for own in Title.all {
+      for theirs in Title.all { pairs.push(Pair { reader, other, own, theirs }) }
+    }
   }
 
-  "{other.name} {due.date} palette,layout {if own_design == design { 0 } else { 311 }}"
+  pairs
+}
+
+fn Pair.works(self, desks: [Desk]) -> (Work, Work)? {
+  (try desks[Int(@reader)].books[Int(@own)], try desks[Int(@other)].books[Int(@theirs)])
+}
+
+fn Pair.ending(self) -> Text {
+  if @own is :plain and @theirs is :plain { "" } else { " {@own.word} {@theirs.word}" }
+}
+
+// Returns the first reason that the two books aren't alike, or none if they are.
+fn Pair.difference(self, desks: [Desk]) -> Text? {
+  (a, b) = @works(desks) else return "withdrawn"
+  if a.design.is_moon != b.design.is_moon { return "looks" }
+  if (a.due.day - b.due.day).abs() > 90 { return "dates" }
+  if a.line == b.line and a.line is not :no_series { return "series" }
+  none
+}
+
+// Returns what the reader is told of the other's book, or none if the two aren't alike.
+fn Pair.resemblance(self, desks: [Desk]) -> Text? {
+  if @difference(desks) is not none { return none }
+  (a, b) = try @works(desks)
+  "{@other.name} {b.due.date} palette,layout {if a.design == b.design { 0 } else { 311 }}{@ending()}"
 }
 
 // Returns the reader's notices, sorted and without their numbers, by comparing every pair.
 fn news_for(reader: Designer, before: [Desk], after: [Desk]) -> List<Text> {
   var news = List<Text>()
-  for other in Designer.all {
-    match (resemblance(before, reader, other), resemblance(after, reader, other)) {
-      (none, some(likeness)) => news.push("ALIKE {likeness}")
-      (some(_), none) => {
-        reason = match (after[Int(reader)].draft, after[Int(other)].draft) {
-          (some((a, _)), some((b, _))) => if a.is_moon == b.is_moon { "dates" } else { "looks" }
-          else => "withdrawn"
-        }
-
-        news.push("APART {other.name} {reason}")
+  for pair in pairs_for(reader) {
+    if pair.difference(before) is none {
+      if pair.difference(after) is some(reason) {
+        news.push("APART {pair.other.name} {reason}{pair.ending()}")
       }
-      else => {}
+    } else if pair.resemblance(after) is some(likeness) {
+      news.push("ALIKE {likeness}")
     }
   }
 
   news.sorted()
+}
+
+// Returns the lines of the reader's LIST, for one book or for all.
+fn lookalikes(desks: [Desk], reader: Designer, only: Title? = none) -> List<Text> {
+  pairs_for(reader)
+    .filter(pair => only is none or only == pair.own)
+    .filter_map(pair => pair.resemblance(desks))
+    .sorted_by(line => line.contains(" 311"))
+}
+
+fn expect_lists(desks: [Desk], reader: Designer) {
+  expect send(reader.name, "LIST") == counted(lookalikes(desks, reader))
+
+  var books = List<(Int, Text)>()
+  for title in Title.all {
+    reply = send(reader.name, "BOOK {title.word} LIST")
+    if desks[Int(reader)].books[Int(title)] is some(work) {
+      alike = lookalikes(desks, reader, title)
+      expect reply == counted(alike)
+      books.push((work.due.day, "{title.word} {work.due.date} {work.line.word} {alike.size}"))
+    } else {
+      expect reply == "ERR no_such_book\n"
+    }
+  }
+
+  expect send(reader.name, "BOOKS") == counted(books.sorted().map(((_, line)) => line))
 }
 
 // Expects these lines to be the news under the next numbers. One revision's may come in any order.
@@ -825,12 +944,32 @@ fn act(edit desks: [Desk], actor: Designer, action: Action) -> Text {
   edit desk = desks[Int(actor)]
   match action {
     :draft(design, due) => {
-      desk.draft = (design, due)
+      desk.draft(:plain, none, design, due)
       return after_ok(publish(actor.name, design.artwork, due.date))
     }
     :withdraw => {
-      desk.draft = none
+      desk.books[Int(Title.plain)] = none
       return after_ok(send(actor.name, "WITHDRAW"))
+    }
+    :draft_book(title, line, design, due) => {
+      desk.draft(title, line, design, due)
+      series = if line is some(given) { "SERIES {given.word} " } else { "" }
+      return after_ok(
+        send(actor.name, "BOOK {title.word} {series}DRAFT {due.date} {design.artwork}")
+      )
+    }
+    :move_book(title, line) => {
+      reply = send(actor.name, "BOOK {title.word} SERIES {line.word}")
+      if edit desk.books[Int(title)] is some(work) {
+        work.line = line
+        return after_ok(reply)
+      }
+
+      expect reply == "ERR no_such_book\n"
+    }
+    :withdraw_book(title) => {
+      desk.books[Int(title)] = none
+      return after_ok(send(actor.name, "BOOK {title.word} WITHDRAW"))
     }
     :see(choice) => {
       number = Int(choice) % (desk.notices.size + 2)
@@ -860,7 +999,9 @@ test "every designer is sent just what a plain model sends them" (steps: Steps) 
     for designer in Designer.all { sign_in(designer.name) }
 
     // The covers start out alike, so that even a few steps have something to change.
-    opening = Designer.all.map(designer => (designer, Action.draft(:plain_moon, :first)))
+    var opening = Designer.all.map(designer => (designer, Action.draft(:plain_moon, :first)))
+    opening.push((:ann, :draft_book(:dune, :saga, :retouched, :first)))
+    opening.push((:bo, :move_book(:plain, :saga)))
     for (actor, action) in opening + steps {
       before = copy desks
       own_notices = act(edit desks, actor, action)
@@ -868,10 +1009,7 @@ test "every designer is sent just what a plain model sends them" (steps: Steps) 
         lines = if reader == actor { copy own_notices } else { receive(reader.name) }
         news = news_for(reader, before, desks)
         desks[Int(reader)].hear(lines, news)
-
-        alike = Designer.all.filter_map(other => resemblance(desks, reader, other))
-        closest_first = alike.sorted_by(line => line.ends_with(" 311")).map(line => "{line}\n")
-        expect send(reader.name, "LIST") == "OK {alike.size}\n{closest_first.join("")}"
+        expect_lists(desks, reader)
       }
     }
   })
@@ -911,7 +1049,8 @@ fn Office.revise(edit self, at: Int, design: Design?) {
   }
 
   before = copy @desks
-  @desks[Int(owner)].draft = design.map(new => (new, Due.first))
+  @desks[Int(owner)].books[Int(Title.plain)] =
+    design.map(new => Work { design: new, due: :first, line: :no_series })
   own_notices = after_ok(send(name, line))
   for reader in colleagues {
     heard = @links
@@ -961,9 +1100,7 @@ test "each of a designer's connections is treated just as a plain model treats i
 
       // Each connection is still open, has been sent nothing more, and may list.
       for link in office.links {
-        alike = colleagues.filter_map(other => resemblance(office.desks, link.owner, other))
-        lines = alike.map(line => "{line}\n").join("")
-        expect send(link.name, "LIST") == "OK {alike.size}\n{lines}"
+        expect send(link.name, "LIST") == counted(lookalikes(office.desks, link.owner))
       }
     }
   })
