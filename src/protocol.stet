@@ -72,9 +72,14 @@ pub fn notice_lines(backlog: Backlog) -> Text {
   if backlog.missed > 0 { lines.add("MISSED {backlog.missed}\n") }
   for (number, news) in backlog.notices {
     match news {
-      :alike(likeness) => lines.add("ALIKE {number} {describe(likeness)}\n")
-      :parted(designer, reason, books) =>
-        lines.add("APART {number} {designer} {reason.name}{book_words(books)}\n")
+      :alike(likeness) => {
+        lines.add("ALIKE {number} ")
+        add_likeness(edit lines, likeness)
+      }
+      :parted(designer, reason, books) => {
+        lines.add("APART {number} {designer} {reason.name}")
+        end_line(edit lines, books)
+      }
       :apart(designer, reason) => lines.add("APART {number} {designer} {reason.name}\n")
     }
   }
@@ -84,7 +89,7 @@ pub fn notice_lines(backlog: Backlog) -> Text {
 
 pub fn listing(likenesses: [Likeness]) -> Text {
   var reply = "OK {likenesses.size}\n"
-  for likeness in likenesses { reply.add("{describe(likeness)}\n") }
+  for likeness in likenesses { add_likeness(edit reply, likeness) }
   reply
 }
 
@@ -98,11 +103,18 @@ pub fn book_lines(summaries: [Summary]) -> Text {
   reply
 }
 
-fn describe(likeness: Likeness) -> Text {
-  qualities = likeness.qualities.map(quality => quality.name).join(",")
-  "{likeness.designer} {likeness.due} {qualities} {likeness.distance}{book_words(likeness.books)}"
+fn add_likeness(edit lines: Text, likeness: Likeness) {
+  lines.add("{likeness.designer} {likeness.due} ")
+  for i, quality in likeness.qualities {
+    if i > 0 { lines.push(',') }
+    lines.add(quality.name)
+  }
+
+  lines.add(" {likeness.distance}")
+  end_line(edit lines, likeness.books)
 }
 
-fn book_words(books: BookPair) -> Text {
-  if books == cover.plain_pair { "" } else { " {books.own} {books.other}" }
+fn end_line(edit lines: Text, books: BookPair) {
+  if books != cover.plain_pair { lines.add(" {books.own} {books.other}") }
+  lines.push('\n')
 }
