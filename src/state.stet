@@ -6,7 +6,7 @@ import ./cover { Cover, Likeness, Series }
 import ./cover_tree { contents, Tree }
 import ./grid { Grid }
 import ./inboxes { Inboxes }
-import ./revision { Notice }
+import ./revision { News, Notice }
 
 pub const max_drafts = 2_000
 const max_books_each = 50
@@ -75,7 +75,8 @@ pub State is saved_state.Stored {
       }
 
       proved require if before.is_indexed() and before.inboxes.is_valid() {
-        after.has_no_news_since(before) or after.announces_revision(before, tx.user_id)
+        after.has_no_news_since(before)
+          or any name: Text { after.announces_revision(before, tx.user_id, name) }
       }
 
       proved require after.keeps_superseded(before, tx.user_id)
@@ -123,6 +124,13 @@ fn State.cover_of(self, key: BookKey) -> Cover? {
 
 // Returns the keys of the designer's books, or of the only one that's asked for.
 fn State.books_of(self, designer: Str, only: Text?) -> List<BookKey> {
+  claim fails == (only is some(name) and @books.row((designer, name)) is none)
+  claim if succeeds {
+    result.all_distinct(key => key) and every key: BookKey {
+      result.has(key) == (is_asked_for(key, designer, only) and @books.row(key) is not none)
+    }
+  }
+
   name = only else return @books.keys_in(:under(designer))
   if not @books.has((designer, name)) { fail Refusal.no_such_book }
   [(designer, name)]
@@ -133,7 +141,7 @@ pub fn State.likenesses(self, designer: Str, only: Text?) -> List<Likeness> {
   claim fails == (only is some(name) and @books.row((designer, name)) is none)
   claim if succeeds and @is_indexed() { lists_lookalikes(result, designer, only, @books) }
   claim if succeeds {
-    every i in 1..result.size { result[i - 1].distance <= result[i].distance }
+    every i in 1..result.size { rank(result[i - 1]) <= rank(result[i]) }
   }
 
   keys = @books_of(designer, only)
@@ -141,9 +149,20 @@ pub fn State.likenesses(self, designer: Str, only: Text?) -> List<Likeness> {
 
   tree = @tree()
   var found = List<Likeness>()
-  for key in keys {
+  for done, key in keys {
+    invariant every about in found { keys[..done].has((designer, about.books.own)) }
+    invariant if @is_indexed() {
+      every about in found { is_true_likeness(about, designer, @books) }
+    }
+
+    invariant every own: Cover {
+      if @is_indexed() and is_latest(own, @books) and keys[..done].has(key_of(own)) {
+        has_each_lookalike(found, own, @books)
+      }
+    }
+
     own = @cover_of(key) else panic("it's in the table")
-    found.append(tree.lookalikes(own).map(other => cover.likeness(own, other)))
+    found.append(@likenesses_of(own, tree))
   }
 
   found.sort_by(
@@ -152,20 +171,82 @@ pub fn State.likenesses(self, designer: Str, only: Text?) -> List<Likeness> {
   found
 }
 
+fn State.likenesses_of(self, own: Cover, tree: Tree) -> List<Likeness> {
+  claim every about in result { about.books.own == own.book }
+  claim if are_latest(contents(tree), @books) and is_latest(own, @books) {
+    has_each_lookalike(result, own, @books)
+      and every about in result { is_true_likeness(about, own.designer, @books) }
+  }
+
+  others = tree.lookalikes(own)
+  found = others.map(other => cover.likeness(own, other))
+  prove if are_latest(contents(tree), @books) and is_latest(own, @books) {
+    has_each_lookalike(found, own, @books)
+      and every about in found { is_true_likeness(about, own.designer, @books) }
+  } by {
+    prove every other: Cover {
+      others.count_of(other)
+        == if is_latest(other, @books) and cover.are_alike(own, other) { 1 } else { 0 }
+    }
+
+    prove every other in others { is_latest(other, @books) and cover.are_alike(own, other) }
+    prove every other in others { found.count(about => is_line_for(about, own, other)) == 1 } by {
+      prove every each in others { (key_of(each) == key_of(other)) == (each == other) } by {
+        if key_of(each) == key_of(other) and @books.row(key_of(other)) is some(book) {
+          cover.same_draft_same_cover(each, other, book.draft.due, book.draft.artwork)
+        }
+      }
+
+      prove others.count(each => key_of(each) == key_of(other)) == others.count_of(other)
+    }
+  }
+
+  found
+}
+
 // Returns a summary of each of the designer's books, by due date and then name.
 pub fn State.summaries(self, designer: Str) -> List<Summary> {
-  tree = @tree()
-  found = @books.keys_in(:under(designer)).map(key => {
-    own = @cover_of(key) else panic("it's in the table")
-    Summary {
-      name: own.book,
-      due: own.due,
-      series: own.series,
-      lookalikes: tree.lookalikes(own).size,
+  claim result.size == @books.count_in(:under(designer))
+  claim every name: Text {
+    if @books.row((designer, name)) is not none {
+      any each in result { each.name == name }
     }
-  })
+  }
+
+  claim if @is_indexed() {
+    every each in result { is_true_summary(each, designer, @books) }
+  }
+
+  claim every i in 1..result.size {
+    (result[i - 1].due, result[i - 1].name) <= (result[i].due, result[i].name)
+  }
+
+  tree = @tree()
+  keys = @books.keys_in(:under(designer))
+  found = keys.map(key => @summary_of(key, tree))
+  prove every key in keys { key.0 == designer }
+  prove every i in 0..keys.size { found[i].name == keys[i].1 }
+  prove if @is_indexed() {
+    every each in found { is_true_summary(each, designer, @books) }
+  }
+
+  prove every name: Text {
+    if @books.row((designer, name)) is not none {
+      keys.has((designer, name)) and any each in found { each.name == name }
+    }
+  }
 
   found.sorted_by(each => (each.due, each.name[..]))
+}
+
+fn State.summary_of(self, key: BookKey, tree: Tree) -> Summary {
+  claim result.name == key.1
+  claim if are_latest(contents(tree), @books) { is_true_summary(result, key.0, @books) }
+
+  own = @cover_of(key) else panic("it's in the table")
+  lookalikes = tree.lookalikes(own).size
+  prove if are_latest(contents(tree), @books) { has_lookalikes(own, lookalikes, @books) }
+  Summary { name: own.book, due: own.due, series: own.series, lookalikes }
 }
 
 // Makes this the book's latest draft. The book keeps its series, unless one is given. `from` is the
@@ -201,7 +282,9 @@ pub fn State.publish(
       }
   }
 
-  claim if succeeds { @revisers.row(designer) == from }
+  claim if succeeds {
+    @revisers.row(designer) == from and @revises_only(old self, designer, name)
+  }
 
   @refuse_superseded(designer, from)
   earlier_series = @books.read((designer, name), book => copy book.series)
@@ -224,7 +307,9 @@ pub fn State.set_series(edit self, designer: Str, from: Int, name: Str, series: 
   }
 
   claim if fails { identical(self, old self) }
-  claim if succeeds { @revisers.row(designer) == from }
+  claim if succeeds {
+    @revisers.row(designer) == from and @revises_only(old self, designer, name)
+  }
 
   @refuse_superseded(designer, from)
   book = @books.get((designer, name)) else fail Refusal.no_such_book
@@ -236,7 +321,9 @@ pub fn State.withdraw(edit self, designer: Str, from: Int, name: Str) {
   claim if (old self).is_superseded(designer, from) { fails Refusal.superseded } else { succeeds }
   claim if fails { identical(self, old self) }
   claim if succeeds {
-    @books.row((designer, name)) is none and @revisers.row(designer) == from
+    @books.row((designer, name)) is none
+      and @revisers.row(designer) == from
+      and @revises_only(old self, designer, name)
   }
 
   @refuse_superseded(designer, from)
@@ -252,11 +339,8 @@ fn State.revise(edit self, designer: Str, from: Int, name: Str, book: Book?) {
   proved require not @is_superseded(designer, from)
   claim @revisers.row(designer) == from and @revisers.differs_only_at(old @revisers, designer)
   claim identical(@books.row((designer, name)), book)
-  claim @books.differs_only_at(old @books, (designer, name))
   claim if (old self).is_indexed() { @is_indexed() }
-  claim if (old self).is_indexed() and (old @inboxes).is_valid() {
-    @announces_revision(old self, designer)
-  }
+  claim @revises_only(old self, designer, name)
 
   @revisers.put(designer, from)
 
@@ -309,22 +393,13 @@ spec fn is_current(version: Cover?, key: BookKey, books: Books) -> Bool {
 // others.
 spec fn lists_lookalikes(listed: [Likeness], designer: Str, only: Text?, books: Books) -> Bool {
   (every own: Cover {
-    every other: Cover {
-      if is_asked_for(key_of(own), designer, only) and is_alike_pair(own, other, books) {
-        listed.count(
-          about => about.designer == other.designer and cover.names_books(about.books, own, other)
-        ) == 1
-      }
+    if is_latest(own, books) and is_asked_for(key_of(own), designer, only) {
+      has_each_lookalike(listed, own, books)
     }
   })
     and every about in listed {
-      any own: Cover {
-        any other: Cover {
-          is_asked_for(key_of(own), designer, only)
-            and is_alike_pair(own, other, books)
-            and cover.describes(about, own, other)
-        }
-      }
+      is_asked_for((designer, about.books.own), designer, only)
+        and is_true_likeness(about, designer, books)
     }
 }
 
@@ -332,8 +407,45 @@ spec fn is_asked_for(key: BookKey, designer: Str, only: Text?) -> Bool {
   key.0 == designer and (only is none or only == key.1)
 }
 
-spec fn is_alike_pair(own: Cover, other: Cover, books: Books) -> Bool {
-  is_latest(own, books) and is_latest(other, books) and cover.are_alike(own, other)
+spec fn has_each_lookalike(listed: [Likeness], own: Cover, books: Books) -> Bool {
+  every other: Cover {
+    if is_latest(other, books) and cover.are_alike(own, other) {
+      listed.count(about => is_line_for(about, own, other)) == 1
+    }
+  }
+}
+
+spec fn is_line_for(about: Likeness, own: Cover, other: Cover) -> Bool {
+  about.designer == other.designer and cover.names_books(about.books, own, other)
+}
+
+spec fn is_true_likeness(about: Likeness, reader: Str, books: Books) -> Bool {
+  any own: Cover {
+    own.designer == reader and is_latest(own, books) and any other: Cover {
+      is_latest(other, books) and cover.are_alike(own, other) and cover.describes(about, own, other)
+    }
+  }
+}
+
+spec fn rank(about: Likeness) -> (Int, Text, Text, Text) {
+  (about.distance, about.designer, about.books.own, about.books.other)
+}
+
+spec fn is_true_summary(summary: Summary, designer: Str, books: Books) -> Bool {
+  books.row((designer, summary.name)) is some(book)
+    and summary.due == book.draft.due
+    and summary.series == book.series
+    and any own: Cover {
+      is_current(own, (designer, summary.name), books)
+        and has_lookalikes(own, summary.lookalikes, books)
+    }
+}
+
+spec fn has_lookalikes(own: Cover, count: Int, books: Books) -> Bool {
+  any tree: Tree {
+    are_latest(contents(tree), books)
+      and count == contents(tree).count(other => cover.are_alike(own, other))
+  }
 }
 
 // A revision has been accepted from a connection of theirs that signed in after this one.
@@ -357,29 +469,75 @@ spec fn State.has_no_news_since(self, before: State) -> Bool {
     and every designer: Text { @inboxes.given(designer) == before.inboxes.given(designer) }
 }
 
-// Just one of the designer's books has been revised, and the inboxes have received just the news of
-// its change of cover, among the latest drafts.
-spec fn State.announces_revision(self, before: State, designer: Str) -> Bool {
-  any revised: Revision { @is_after(before, designer, revised) }
+spec fn State.revises_only(self, before: State, designer: Str, name: Str) -> Bool {
+  @books.differs_only_at(before.books, (designer, name))
+    and if before.is_indexed() and before.inboxes.is_valid() {
+      @announces_revision(before, designer, name)
+    }
 }
 
-spec data Revision {
-  key: BookKey,
-  covers: List<Cover>,
-  was: Cover?,
-  now: Cover?,
-  told: List<Notice>,
+// No other book has changed, and the inboxes have received just the news of this one's change of
+// cover, among the latest drafts.
+spec fn State.announces_revision(self, before: State, designer: Str, name: Str) -> Bool {
+  @books.differs_only_at(before.books, (designer, name))
+    and any revised: Revision { @is_after(before, (designer, name), revised) }
 }
 
-spec fn State.is_after(self, before: State, designer: Str, revised: Revision) -> Bool {
-  Revision { key, covers, was, now, told } = revised
-  key.0 == designer
-    and @books.differs_only_at(before.books, key)
-    and are_latest(covers, before.books)
+spec data Revision { covers: List<Cover>, was: Cover?, now: Cover?, told: List<Notice> }
+
+spec fn State.is_after(self, before: State, key: BookKey, revised: Revision) -> Bool {
+  Revision { covers, was, now, told } = revised
+  are_latest(covers, before.books)
     and is_current(was, key, before.books)
     and is_current(now, key, @books)
     and revision.is_the_news(told, covers, was, now)
     and @inboxes.received(before.inboxes, told)
+}
+
+// The news names the revised book. If it's an ALIKE, both books exist, and they're neither by one
+// designer nor in one series.
+spec fn is_fair_news(news: News, reader: Str, revised: BookKey, books: Books) -> Bool {
+  match news {
+    :alike(about) => (revised == (reader, about.books.own)
+        or revised == (about.designer, about.books.other))
+      and about.designer != reader
+      and books.row((reader, about.books.own)) is some(own)
+      and books.row((about.designer, about.books.other)) is some(other)
+      and (own.series is :standalone or own.series != other.series)
+    :parted(designer, _, pair) => revised == (reader, pair.own) or revised == (designer, pair.other)
+    :apart(_, _) => false
+  }
+}
+
+spec fn State.has_only_fair_news(self, before: State, revised: BookKey) -> Bool {
+  every reader: Text {
+    every number: Int {
+      if number > before.inboxes.given(reader) and @inboxes.notice(reader, number) is some(news) {
+        is_fair_news(news, reader, revised, @books)
+      }
+    }
+  }
+}
+
+// `State.rules` proves these two conditions of every change that gives anyone a notice.
+pub proof fn a_revision_is_fair(before: State, after: State, designer: Str, name: Str) {
+  require after.inboxes.is_valid() and after.announces_revision(before, designer, name)
+  claim after.has_only_fair_news(before, (designer, name))
+
+  prove every revised: Revision {
+    if after.is_after(before, (designer, name), revised) {
+      after.has_only_fair_news(before, (designer, name))
+    }
+  } by {
+    prove every other in revised.covers { is_latest(other, before.books) }
+    prove every other in revised.covers {
+      other.designer == designer or is_latest(other, after.books)
+    }
+
+    prove every notice in revised.told {
+      is_fair_news(notice.news, notice.reader, (designer, name), after.books)
+    }
+  }
 }
 
 pub proof fn a_new_broker_is_valid() { claim State {}.is_indexed() and State {}.inboxes.is_valid() }
