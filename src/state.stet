@@ -139,6 +139,7 @@ fn State.books_of(self, designer: Str, only: Text?) -> List<BookKey> {
 // Returns the covers that resemble any of the designer's, or only that book's, closest first.
 pub fn State.likenesses(self, designer: Str, only: Text?) -> List<Likeness> {
   claim fails == (only is some(name) and @books.row((designer, name)) is none)
+  claim if succeeds and @books.count_in(:under(designer)) == 0 { result.is_empty() }
   claim if succeeds and @is_indexed() { lists_lookalikes(result, designer, only, @books) }
   claim if succeeds {
     every i in 1..result.size { rank(result[i - 1]) <= rank(result[i]) }
@@ -226,10 +227,6 @@ pub fn State.summaries(self, designer: Str) -> List<Summary> {
   found = keys.map(key => @summary_of(key, tree))
   prove every key in keys { key.0 == designer }
   prove every i in 0..keys.size { found[i].name == keys[i].1 }
-  prove if @is_indexed() {
-    every each in found { is_true_summary(each, designer, @books) }
-  }
-
   prove every name: Text {
     if @books.row((designer, name)) is not none {
       keys.has((designer, name)) and any each in found { each.name == name }
@@ -530,10 +527,6 @@ pub proof fn a_revision_is_fair(before: State, after: State, designer: Str, name
     }
   } by {
     prove every other in revised.covers { is_latest(other, before.books) }
-    prove every other in revised.covers {
-      other.designer == designer or is_latest(other, after.books)
-    }
-
     prove every notice in revised.told {
       is_fair_news(notice.news, notice.reader, (designer, name), after.books)
     }
