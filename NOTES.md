@@ -18,9 +18,7 @@ There are none.
 ## Other rules
 - A change in the qualities of a standing resemblance, say from palette to layout, sends no notice.
 - Covers that are plain, or have only a fine pattern, all match in layout. So plain white and plain pale yellow are alike, and fine upright stripes are at distance 0 from fine level ones.
-- An `APART` gives the first reason that's true of `withdrawn`, `looks`, `dates` and `series`.
-- A designer has up to 50 books, and the broker up to 2,000. Plain `DRAFT` and `WITHDRAW` act on the book named `-`, which is also what a draft that was saved before there were books becomes.
-- A book keeps its series through a new draft, and forgets it when it's withdrawn. Anyone may put their own book in any series.
+- Anyone may put their own book in any series. An `ALIKE` that's already waiting stays in the inbox, and an `APART` follows it.
 - A line that isn't UTF-8 is an unknown command, even if the bad bytes are in a name.
 - `WITHDRAW` with no draft, and `SEEN` of a notice that was already seen, are `OK` and change no draft or notice. Plain `LIST` with no books is empty.
 - Each of a designer's connections gets their notices. A `SEEN` on one counts for all.
@@ -32,3 +30,4 @@ There are none.
 - Commands are in capitals, and a blank line is an unknown command.
 - A connection has 60 seconds to begin its `HELLO`, and 30 to finish a line. After signing in it may be silent forever, but it's closed if it leaves its output blocked for 60 seconds.
 - While the disk is full, the broker still starts, lists and sends saved notices, but a change gets `ERR down`. While memory is short, so does a `DRAFT`, a `SERIES` or a `WITHDRAW` that adds data, and `SEEN` frees some.
+- The longest `LIST` has 97,500 lines, and is built whole. That holds up other requests for a tenth of a second, or half a second with the longest names. If memory is too short for it, its connection is closed with no reply.

@@ -1,5 +1,5 @@
 # Lookalike Cover Notices
-A TCP broker for book cover designers. You publish your draft as a small grid of colors, and that's also your subscription. When someone else's draft for around the same date starts to resemble yours, you both hear which qualities match, and you both hear again when they diverge.
+A TCP broker for book cover designers. You publish each book's draft as a small grid of colors, and that's also your subscription. When someone else's draft for around the same date starts to resemble yours, you both hear which qualities match, and you both hear again when they diverge.
 
 ## Running it
 Build it with `stet build`, which writes tmp/main. Each line of the designers file has a name, a 0 and a secret token. Real tokens should be random, such as from `openssl rand -hex 16`.
@@ -26,27 +26,38 @@ There's no TLS, so keep it on a network that you trust. Connect with something l
     ann> SEEN 2
     ann  OK
 
+Data from before there were books is upgraded as the broker starts, with no notices. Each draft becomes its designer's book `-`, in no series. That start rewrites the data, and takes about twice the usual memory. An older build can't open the data afterward, so copy the folder first if you may want to go back.
+
 ## The protocol
 | Request | Reply | Meaning |
 |-|-|-|
 | `HELLO token` | `OK name` | Signs in. It has to be the first line. |
-| `DRAFT yyyy-mm-dd row row …` | `OK` | Replaces your draft, and gives the day that the book is due out. A row is `rrggbb` colors joined by commas. Each side of the grid has 1 to 64 cells. |
-| `WITHDRAW` | `OK` | Removes your draft. |
-| `LIST` | `OK n`, then n lines of `designer due qualities distance` | Gives the covers that resemble yours now, closest first. |
+| `BOOK name DRAFT yyyy-mm-dd row row …` | `OK` | Creates that book of yours, in no series, or replaces its draft and keeps its series. The date is the day that it's due out. A row is `rrggbb` colors joined by commas. Each side of the grid has 1 to 64 cells. |
+| `BOOK name SERIES series` | `OK` | Puts the book in that series, or in none for `-`. |
+| `BOOK name SERIES series DRAFT yyyy-mm-dd row row …` | `OK` | Does both as one change, with no notice about a state in between. |
+| `BOOK name WITHDRAW` | `OK` | Removes the book, if you have it, and forgets its series. |
+| `BOOK name LIST` | `OK n`, then n lines of `designer due qualities distance yours theirs` | Gives the books that resemble this one now. They go closest first, and then by designer, your book and their book, in byte order. |
+| `DRAFT yyyy-mm-dd row row …` and `WITHDRAW` | `OK` | Act on your book named `-`. |
+| `LIST` | As for `BOOK name LIST` | Covers all your books, with a line for each alike pair. |
+| `BOOKS` | `OK n`, then n lines of `name due series count` | Gives your books, by due date and then name. The count is of a book's lookalikes, and no series is `-`. |
 | `SEEN number` | `OK` | Discards your notices up to and including that one. |
 
-Notices arrive between replies. Drafts and notices are saved, so you can disconnect. Each new connection gets the notices that you haven't marked `SEEN`, with the numbers that they had before.
+Book and series names have 1 to 40 characters from `a-z`, `0-9` and `-`. Ann's `dune` and Bo's `dune` are different books, but a series is shared by all who name it.
+
+Notices arrive between replies, and you have one inbox for all your books. Books, their series and notices are saved, so you can disconnect. Each new connection gets the notices that you haven't marked `SEEN`, with the numbers that they had before.
 
 | Notice | Meaning |
 |-|-|
-| `ALIKE number designer due qualities distance` | That designer's cover has started to resemble yours. The qualities are `palette`, `layout` or `palette,layout`. |
-| `APART number designer reason` | It no longer does. The reason is `looks`, `dates` or `withdrawn`. |
+| `ALIKE number designer due qualities distance yours theirs` | That designer's book has started to resemble one of yours. The qualities are `palette`, `layout` or `palette,layout`. |
+| `APART number designer reason yours theirs` | It no longer does. The reason is the first that's true of `withdrawn`, `looks`, `dates` and `series`. |
 | `MISSED count` | Only your latest 2,000 unseen notices are kept, and this many were dropped. `LIST` shows where things stand. |
 
-A refusal is `ERR word`. The connection stays open after `bad_date`, `bad_grid`, `bad_number`, `no_such_notice` and `too_many_drafts` (there's room for 2,000). It closes after `hello_first`, `bad_token`, `try_later`, `unknown_command`, `too_long`, `superseded`, `too_many_connections` and `down`. After `down` or no reply, a change may or may not have been saved, and it's safe to send it again.
+`yours` and `theirs` name the two books. Both are left off when both are `-`, in a notice and in a `LIST`. One change's notices may come in any order.
+
+A refusal is `ERR word`. The connection stays open after `bad_name`, `bad_date`, `bad_grid`, `bad_number`, `no_such_notice`, `no_such_book` (for `BOOK name LIST`, or `SERIES` without a draft), `too_many_books` (you may have 50) and `too_many_drafts` (the broker has room for 2,000 books). A book can still be revised at either limit. It closes after `hello_first`, `bad_token`, `try_later`, `unknown_command`, `too_long`, `superseded`, `too_many_connections` and `down`. After `down` or no reply, a change may or may not have been saved, and it's safe to send it again.
 
 ### Several connections
-Your connections are ordered by when they signed in. Once a `DRAFT` or a `WITHDRAW` from one of them is accepted, even one that changes nothing, those that signed in before it are superseded. A well-formed `DRAFT` or `WITHDRAW` on a superseded connection gets `ERR superseded`, changes nothing and closes it, even if it was sent earlier and was still waiting its turn. Until then that connection still gets notices, and may use `LIST` and `SEEN`. Signing in, `LIST`, `SEEN` and refused requests supersede nothing, and a new connection can always publish.
+Your connections are ordered by when they signed in. Once a `DRAFT`, a `SERIES` or a `WITHDRAW` from one of them is accepted, even one that changes nothing, those that signed in before it are superseded, for all your books. A well-formed `DRAFT`, `SERIES` or `WITHDRAW` on a superseded connection gets `ERR superseded`, changes nothing and closes it, even if it was sent earlier and was still waiting its turn. Until then that connection still gets notices, and may use `LIST`, `BOOKS` and `SEEN`. Signing in, `LIST`, `BOOKS`, `SEEN` and refused requests supersede nothing, and a new connection can always publish.
 
 The order is that of signing in, and not of connecting or sending. So wait for the reply to `HELLO` before you send a change or open another connection. Otherwise a connection that you've dropped may sign in after its replacement, and count as the newer one.
 
@@ -56,7 +67,7 @@ You may hold 8 signed-in connections. When a ninth signs in, it succeeds, and th
 - **Palette** is how much of the cover is near each of 27 reference colors.
 - **Layout** is how much lighter or darker than the cover's average each of 6 by 9 zones is.
 
-Two palettes differ by a whole number from 0 to 10,000, and so do two layouts. The distance is the sum. Two designers' covers are alike if their distance is at most 5,000 and they're due within 90 days of each other. A quality matches if it differs by at most 2,500. The search uses a vantage-point tree over both looks and dates.
+Two palettes differ by a whole number from 0 to 10,000, and so do two layouts. The distance is the sum. Two books are alike if their distance is at most 5,000 and they're due within 90 days of each other, unless they're by one designer or in one series. A quality matches if it differs by at most 2,500. The search uses a vantage-point tree over both looks and dates.
 
 Changing those three limits in the code sends no notices, even where it joins or parts two covers. So a designer may later get an `APART` with no `ALIKE` before it. Have everyone check `LIST` after such a change.
 
@@ -67,26 +78,28 @@ These are proved for any covers:
 - A search of the tree finds exactly the covers in it that comparing each one would find. It measures no more distances than there are covers and vantages in the branches that it can't rule out. That those are few, and that the tree stays shallow, is only tested.
 
 These are proved for every change that the broker can make, including any that's added later:
-- The tree has each designer's latest cover once, and no other cover.
-- A revision gives each of the two designers one notice for every resemblance that starts or ends among the latest drafts. There are no other notices. So a standing resemblance isn't announced again, and nobody gets an `ALIKE` for their own cover or a book that's due far from theirs. An `ALIKE` has the other designer's name and date, and the right qualities and distance. An `APART` has the right reason.
+- The tree has each book's latest cover once, with its series, and no other cover.
+- It revises at most one book, and leaves every other as it was. Each notice that it gives is about that book.
+- A revision gives each of the two designers one notice for every resemblance that starts or ends among the latest drafts. There are no other notices. So a standing resemblance isn't announced again, and nobody is given an `ALIKE` for two books that are then by one designer, in one series or due far apart. Each notice names the other designer and both books. An `ALIKE` has the other book's date, and the right qualities and distance. An `APART` has the right reason.
 - Each notice goes into its reader's inbox once, under their next number. It stays there unchanged until it's marked `SEEN` or 2,000 later ones crowd it out. A seen notice never returns, and no number is used twice. That one revision can't bring more than 2,000 is only tested.
-- A change that's made for one designer can't replace or withdraw another's draft, or mark another's notices as seen. This is also checked at run time, on every change, as is that the tree has as many covers as there are drafts.
+- A change that's made for one designer can't change another's books, or mark another's notices as seen. This is also checked at run time, on every change, as is that the tree has as many covers as there are drafts.
 - A superseded connection stays superseded, and a change that's made for one designer supersedes none of another's connections.
 
 These are proved of each request, once it's been parsed:
 - It makes no change but the one that it asks for, and only succeeds once that's saved. Nothing but a `SEEN` marks a notice as seen.
-- A draft that's accepted is the designer's latest, and there's room for it unless it would be the 2,001st. `WITHDRAW` leaves them with none.
-- A `DRAFT` or a `WITHDRAW` that's accepted supersedes just the designer's connections that signed in earlier. One from a superseded connection is refused and changes nothing. A connection keeps its place in that order, but that it takes its place before `HELLO` is answered, and that the order begins again at a restart, is only tested.
+- A draft that's accepted is that book's latest, and the book keeps its series unless one is given. There's room for it unless it would be the designer's 51st book or the broker's 2,001st. `SERIES` changes just the series, and is refused if there's no such book. `WITHDRAW` removes the book. None of them touches another book.
+- A `DRAFT`, a `SERIES` or a `WITHDRAW` that's accepted supersedes just the designer's connections that signed in earlier. One from a superseded connection is refused and changes nothing. A connection keeps its place in that order, but that it takes its place before `HELLO` is answered, and that the order begins again at a restart, is only tested.
 - `SEEN` takes any number up to their last notice, and marks nothing past the number that it names.
-- `LIST` has each latest draft that resembles theirs once, closest first, and no others.
+- `LIST` has each alike pair once, for all their books or for the one that it names, and no others. They're in the order given above. It's refused just if it names a book that they don't have.
+- `BOOKS` has each of their books once, in order, with the right date, series and count.
 - A connection reads only its own designer's inbox. Each read takes the waiting notices in order, from where the last one ended, and has the right count for `MISSED`. What it read is passed on to be sent before the connection waits again.
 
 These are proved of a designer's connections:
 - At most 8 count as signed in. One that signs in displaces only its own designer's earliest, and only if they had 8. A displaced connection begins no more requests. That it's then closed, that one which ends stops counting, and that this leaves room for other designers, is only tested.
 
 The proofs stop here:
-- They take the store's word for its tables, and for saving a change whole or not at all. It may refuse any change, as when the disk is full, so it's only tested that good requests succeed. That confirmed drafts, notices and `SEEN`s survive crashes, power failures and a bad disk is only tested.
+- They take the store's word for its tables, and for saving a change whole or not at all. It may refuse any change, as when the disk is full, so it's only tested that good requests succeed. That confirmed drafts, series, notices and `SEEN`s survive crashes, power failures and a bad disk is only tested, and so is upgrading old data.
 - Those about notices start from inboxes that hold just their latest unseen notices. A new broker's do, and every change keeps them so, but inboxes that are read from disk aren't checked.
 - Parsing a request, choosing between `OK` and `ERR`, and the wording of replies and notices are only tested. So are waking a connection for a new notice, that it reads the newest saved state, signing in, that a change is made for the designer whose token was given, and the timeouts.
 
-The whole broker is tested against a plain model that compares every pair, through reconnections and power cuts, and with several connections for each designer. test/session.py runs the built broker with 2,000 of the largest grids, and test/connections.py signs in more often than it has files for.
+The whole broker is tested against a plain model that compares every pair, through reconnections and power cuts, and with several connections for each designer. test/session.py runs the built broker with 2,000 of the largest grids, test/books.py asks it for the longest `LIST`, test/upgrade.py starts it on data from before there were books, and test/connections.py signs in more often than it has files for.
