@@ -18,7 +18,7 @@ There are none.
 ## Other rules
 - A change in the qualities of a standing resemblance, say from palette to layout, sends no notice.
 - Covers that are plain, or have only a fine pattern, all match in layout. So plain white and plain pale yellow are alike, and fine upright stripes are at distance 0 from fine level ones.
-- Anyone may put their own book in any series. An `ALIKE` that's already waiting stays in the inbox, and an `APART` follows it.
+- Anyone may put their own book in any series. If an `ALIKE` for two books is still unseen when they join one series, it stays in the inbox, and an `APART` follows it.
 - A line that isn't UTF-8 is an unknown command, even if the bad bytes are in a name.
 - `WITHDRAW` with no draft, and `SEEN` of a notice that was already seen, are `OK` and change no draft or notice. Plain `LIST` with no books is empty.
 - Each of a designer's connections gets their notices. A `SEEN` on one counts for all.
