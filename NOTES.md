@@ -1,7 +1,7 @@
 # Notes
 
 ## Open questions
-There are none.
+- **What should a rename do if you already have another book with the new name?** The ticket says that the new name may be any that a book can have, and gives no refusal for this. But replacing the other book would lose its draft, against rules 6 and 9. So today it gets `ERR name_taken`, which is a new word. That comes after `no_such_book`, changes nothing and leaves the connection open. To reuse the name, withdraw or rename the other book first.
 
 ## Rules that must always hold
 1. The search finds exactly the covers that comparing every pair would find.
@@ -10,10 +10,12 @@ There are none.
 4. When two books start to be alike, both designers hear which qualities match, and both hear when they no longer are.
 5. Nobody gets an `ALIKE` for two books that are by one designer, in one series, or due out far apart.
 6. A draft or a series that was confirmed isn't lost, and nobody else can replace it. A notice is kept until it's seen or 2,000 later ones push it out, and then its reader is told how many they missed.
-7. Once my `DRAFT`, `SERIES` or `WITHDRAW` is confirmed, nothing from a connection that I signed in on earlier can undo it.
+7. Once my `DRAFT`, `SERIES`, `RENAME` or `WITHDRAW` is confirmed, nothing from a connection that I signed in on earlier can undo it.
 8. However many connections another designer signs in on and leaves idle, I can still sign in, publish and hear. The limit is that a displaced connection that isn't reading keeps its time to close: 60 seconds if its output is blocked, and 2 if it just hasn't taken all of it. It holds a slot until then, so 704 of them in that time fill a broker that has 1,024 files, and others get `try_later` until they close.
 9. A change to one of my books leaves every other book as it was, and sends no notice that isn't about that book.
 10. Until someone sends `BOOK` or `BOOKS`, every reply and notice is as it was before there were books.
+11. A renamed book has the same draft, date, series and lookalikes as before.
+12. Everyone who has a lookalike of a renamed book hears of the new name once, and nobody gets an `ALIKE` or an `APART` for a rename.
 
 ## Other rules
 - A change in the qualities of a standing resemblance, say from palette to layout, sends no notice.
@@ -23,11 +25,11 @@ There are none.
 - `WITHDRAW` with no draft, and `SEEN` of a notice that was already seen, are `OK` and change no draft or notice. Plain `LIST` with no books is empty.
 - Each of a designer's connections gets their notices. A `SEEN` on one counts for all.
 - A superseded connection counts toward the 8, and so does one that hung up while its request is still under way. One that's being closed to make room begins no more requests, even those that have already arrived.
-- A superseded connection's `DRAFT`, `SERIES` or `WITHDRAW` gets `superseded` even if the broker has no room for the draft, or its disk has failed.
+- A superseded connection's `DRAFT`, `SERIES`, `RENAME` or `WITHDRAW` gets `superseded` even if the broker has no room for the draft, or its disk has failed.
 - A book never goes away by itself, even if its designer leaves the designers file, since a slip in that file mustn't lose anyone's work. It still raises notices, and takes one of the 2,000 places.
 - Any due date is accepted, even a past one.
 - The designers file is read at startup, and its middle column is ignored.
 - Commands are in capitals, and a blank line is an unknown command.
 - A connection has 60 seconds to begin its `HELLO`, and 30 to finish a line. After signing in it may be silent forever, but it's closed if it leaves its output blocked for 60 seconds.
-- While the disk is full, the broker still starts, lists and sends saved notices, but a change gets `ERR down`. While memory is short, so does a `DRAFT`, a `SERIES` or a `WITHDRAW` that adds data, and `SEEN` frees some.
+- While the disk is full, the broker still starts, lists and sends saved notices, but a change gets `ERR down`. While memory is short, so does a `DRAFT`, a `SERIES`, a `RENAME` or a `WITHDRAW` that adds data, and `SEEN` frees some.
 - The longest `LIST` has 97,500 lines, and is built whole. That holds up other requests for a tenth of a second, or half a second with the longest names. If memory is too short for it, its connection is closed with no reply.
