@@ -17,6 +17,7 @@ import ./talk
 
 // Only a request can change a book, or mark notices as seen.
 claim never uses State.revise except [talk.respond]
+claim never uses State.rename except [talk.respond]
 claim never uses Inboxes.mark_seen except [talk.respond]
 
 data Options is cli.Cli {

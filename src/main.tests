@@ -786,6 +786,132 @@ test "designers who join a series at once each hear once that they've parted fro
   })
 }
 
+// ## Renaming a book
+
+test "a renamed book goes by its new name in requests, lists and notices" {
+  with_everyone(() => {
+    change("bo", moon_draft)
+    change(
+      "ann",
+      "DRAFT 2027-10-05 {retouched_moon}",
+      ann: "ALIKE 1 bo 2027-09-14 palette,layout 311",
+      bo: "ALIKE 1 ann 2027-10-05 palette,layout 311",
+    )
+
+    change("ann", "BOOK - RENAME dune", bo: "RENAMED 2 ann - dune")
+    expect send("ann", "BOOKS") == "OK 1\ndune 2027-10-05 - 1\n"
+    expect send("bo", "LIST") == "OK 1\nann 2027-10-05 palette,layout 311 - dune\n"
+    change("ann", "WITHDRAW")
+    change(
+      "ann",
+      "BOOK dune DRAFT 2027-10-05 {sun}",
+      ann: "APART 2 bo looks dune -",
+      bo: "APART 3 ann looks - dune",
+    )
+  })
+}
+
+test "a designer with two lookalikes hears of a rename once, and older notices keep their wording" {
+  with_everyone(() => {
+    change("ann", "BOOK one SERIES saga {moon_draft}")
+    change("bo", "BOOK two SERIES saga {moon_draft}")
+    var cy = Desk {}
+    for (request, distance, name) in [(moon_draft, 0, "a"), (dusk_draft, 311, "b")] {
+      cy.hear(after_ok(send("cy", "BOOK {name} {request}")), [
+        "ALIKE ann 2027-09-14 palette,layout {distance} {name} one",
+        "ALIKE bo 2027-09-14 palette,layout {distance} {name} two",
+      ])
+    }
+
+    for designer in ["ann", "bo"] { expect receive(designer).count("ALIKE") == 2 }
+    change("ann", "BOOK one RENAME first", cy: "RENAMED 5 ann one first")
+
+    kill()
+    start([])
+    _ = come_back("ann", "ann again")
+    expect send("ann again", "BOOKS") == "OK 1\nfirst 2027-09-14 saga 2\n"
+    expect come_back("cy", "cy again") == "{cy.notices.join("")}RENAMED 5 ann one first\n"
+    expect send("cy again", "SEEN 5") == "OK\n"
+    expect come_back("cy", "cy later") == ""
+  })
+}
+
+test "a book may be renamed to its own name or to -, and its old name is free again" {
+  with_everyone(() => {
+    change("bo", moon_draft)
+    change(
+      "ann",
+      "BOOK dune {moon_draft}",
+      ann: "ALIKE 1 bo 2027-09-14 palette,layout 0 dune -",
+      bo: "ALIKE 1 ann 2027-09-14 palette,layout 0 - dune",
+    )
+
+    change("ann", "BOOK dune RENAME dune")
+    change("ann", "BOOK dune RENAME -", bo: "RENAMED 2 ann dune -")
+    expect send("bo", "LIST") == "OK 1\n{like_ann}"
+    change("ann", "BOOK dune {sun_draft}")
+    expect send("ann", "BOOKS") == "OK 2\n- 2027-09-14 - 1\ndune 2027-09-14 - 0\n"
+  })
+}
+
+test "a rename with a bad name or no such book is refused, and leaves the connection open" {
+  with_everyone(() => {
+    change("ann", "BOOK dune {moon_draft}")
+    expect send("ann", "BOOK dune RENAME Emma") == "ERR bad_name\n"
+    expect send("ann", "BOOK nope RENAME a_b") == "ERR bad_name\n"
+    expect send("ann", "BOOK nope RENAME emma") == "ERR no_such_book\n"
+    expect send("ann", "BOOK nope RENAME nope") == "ERR no_such_book\n"
+    change("ann", "BOOK dune RENAME emma")
+    expect send("ann", "BOOK dune RENAME sand") == "ERR no_such_book\n"
+    expect send("ann", "BOOK dune LIST") == "ERR no_such_book\n"
+    expect_closed("ann", "BOOK emma RENAME\n", "unknown_command")
+  })
+}
+
+test "a rename can't replace another of the designer's books" {
+  with_ann_on(2, () => {
+    _ = after_ok(send("A1", moon_draft))
+    expect send("A1", "BOOK dune SERIES saga {sun_draft}") == "OK\n"
+    for connection in ["A2", "bo"] { _ = receive(connection) }
+
+    expect send("A2", "BOOK dune RENAME -") == "ERR name_taken\n"
+    expect send("A2", "BOOK - RENAME dune") == "ERR name_taken\n"
+    expect send("A2", "BOOK nope RENAME dune") == "ERR no_such_book\n"
+    expect send("A2", "BOOKS") == "OK 2\n- 2027-09-14 - 1\ndune 2027-09-14 saga 0\n"
+    expect receive("bo") == ""
+
+    // The refusals superseded nothing, and a name that's only another designer's isn't taken.
+    expect send("A1", "BOOK - RENAME emma") == "OK\n"
+    expect send("A1", "BOOK dune RENAME -") == "OK\n"
+    expect receive("bo") == "RENAMED 2 ann - emma\n"
+  })
+}
+
+test "a rename supersedes even if the name stays the same, but not if it's refused" {
+  with_ann_on(2, () => {
+    expect send("bo", "WITHDRAW") == "OK\n"
+    expect send("A1", "BOOK dune {moon_draft}") == "OK\n"
+    expect send("A2", "BOOK nope RENAME emma") == "ERR no_such_book\n"
+    expect send("A1", "BOOK dune RENAME emma") == "OK\n"
+    expect send("A2", "BOOK emma RENAME emma") == "OK\n"
+    expect_closed("A1", "BOOK emma RENAME dune\n", "superseded")
+    expect send("A2", "BOOKS") == "OK 1\nemma 2027-09-14 - 0\n"
+  })
+}
+
+test "a superseded connection's rename is refused, whatever its books and even with a bad disk" {
+  names = each("dune RENAME sand", "dune RENAME dune", "dune RENAME -", "nope RENAME sand")
+  fault = each<scenarios.DiskFault>(:ok, :error)
+  with_ann_on(3, () => {
+    for book in ["-", "emma"] { expect send("A1", "BOOK {book} {sun_draft}") == "OK\n" }
+    expect send("A2", "BOOK emma RENAME dune") == "OK\n"
+    set_disk_fault(fault)
+    _ = send("bo", sea_draft)
+    expect send("A1", "BOOK dune RENAME Sand") == "ERR bad_name\n"
+    expect_closed("A1", "BOOK {names}\n", "superseded")
+  })
+}
+
 // ## The whole broker against a plain model
 
 type Designer = ann | bo | cy

@@ -14,6 +14,7 @@ const no_series = "-"
 pub type Request =
   | publish(book: Text, series: Series?, draft: Draft)  // With none, the book keeps its series.
   | set_series(book: Text, series: Series)
+  | rename(book: Text, new_name: Text)
   | withdraw(book: Text)
   | list(only: Text?)  // one book, or all of them
   | books
@@ -38,6 +39,7 @@ pub fn parse(line: [u8]) -> Request {
     ["BOOK", book, "SERIES", series] => :set_series(parse_name(book), parse_series(series))
     ["BOOK", book, "SERIES", series, "DRAFT", ..] =>
       :publish(parse_name(book), parse_series(series), parse_draft(words[5..]))
+    ["BOOK", book, "RENAME", new_name] => :rename(parse_name(book), parse_name(new_name))
     ["BOOK", book, "WITHDRAW"] => :withdraw(parse_name(book))
     ["BOOK", book, "LIST"] => :list(parse_name(book))
     ["BOOKS"] => :books
@@ -81,6 +83,8 @@ pub fn notice_lines(backlog: Backlog) -> Text {
         end_line(edit lines, books)
       }
       :apart(designer, reason) => lines.add("APART {number} {designer} {reason.name}\n")
+      :renamed(designer, old_name, new_name) =>
+        lines.add("RENAMED {number} {designer} {old_name} {new_name}\n")
     }
   }
 

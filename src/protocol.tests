@@ -11,6 +11,7 @@ test "any bytes after a command are read or refused, without a panic" (rest: Lis
     "BOOK a DRAFT ",
     "BOOK a SERIES ",
     "BOOK a SERIES b DRAFT ",
+    "BOOK a RENAME ",
   )
   line = concat([command, rest])
   _ = parse_hello(line)
@@ -25,12 +26,14 @@ test "words may be separated by any spaces, and a command takes no extra ones" {
 test "a name has 1 to 40 lowercase letters, digits and hyphens" {
   good = each("-", "--", "az-09", "a".repeat(40))
   expect parse("BOOK {good} WITHDRAW") == :withdraw(good)
+  expect parse("BOOK a RENAME {good}") == :rename("a", good)
 
   bad = each("Dune", "a_b", "a.b", "`", "\{", "/", ":", "é", "a".repeat(41))
   expect parse(
-    "BOOK {bad} {each("WITHDRAW", "LIST", "DRAFT", "SERIES a", "SERIES a DRAFT")}"
+    "BOOK {bad} {each("WITHDRAW", "LIST", "DRAFT", "SERIES a", "SERIES a DRAFT", "RENAME a")}"
   ) fails :bad_name
   expect parse("BOOK a SERIES {bad}{each("", " DRAFT")}") fails :bad_name
+  expect parse("BOOK a RENAME {bad}") fails :bad_name
 }
 
 test "any other line that begins with BOOK is an unknown command, even if its name is bad" {
@@ -46,6 +49,9 @@ test "any other line that begins with BOOK is an unknown command, even if its na
     "A SERIES",
     "a SERIES B LIST",
     "a SERIES DRAFT 2027-09-14 000000",
+    "A RENAME",
+    "a RENAME B c",
+    "a SERIES b RENAME c",
   )
   expect parse("BOOK {rest}") fails :unknown_command
   expect parse("BOOKS a") fails :unknown_command

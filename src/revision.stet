@@ -1,4 +1,4 @@
-// Works out who has to be told what when one book's cover changes.
+// Works out who has to be told what when one book's cover or name changes.
 //
 // No list of resemblances is kept. One is standing just when two latest covers resemble each other,
 // so the news is the difference between what the old cover resembles and what the new one does.
@@ -13,6 +13,7 @@ pub type News =
   | alike(Likeness)
   | parted(designer: Text, reason: Parting, books: BookPair)
   | apart(designer: Text, reason: Parting)
+  | renamed(designer: Text, old_name: Text, new_name: Text)
 
 pub data Notice { reader: Text, news: News }
 
@@ -95,6 +96,12 @@ fn endings(own: Cover, others: [Cover], after: Cover?) -> List<Notice> {
   told
 }
 
+// Each designer who has a lookalike of `own` is told once, however many they have.
+pub fn rename_notices(tree: Tree, own: Cover, new_name: Str) -> List<Notice> {
+  readers = Set.of(tree.lookalikes(own).map(other => other.designer))
+  readers.keys().map(reader => Notice { reader, news: :renamed(own.designer, own.book, new_name) })
+}
+
 // Returns the covers that resemble one version of a cover, but not the other.
 fn lookalikes_of_only(tree: Tree, own: Cover, unlike: Cover?) -> List<Cover> {
   claim result == contents(tree).filter(other => is_only_like(own, unlike, other))
@@ -164,7 +171,7 @@ spec fn tells_only_changes(told: [Notice], covers: [Cover], before: Cover?, afte
           and is_only_like(before, after, other)
           and is_between(notice, own, other)
           and is_true_reason(reason, after, other)
-        :apart(_, _) => false
+        :apart(..) | :renamed(..) => false
       }
     }
   }
@@ -217,7 +224,7 @@ spec fn is_about(notice: Notice, own: Cover, other: Cover) -> Bool {
     :alike(about) => about.designer == other.designer and cover.names_books(about.books, own, other)
     :parted(designer, _, books) =>
       designer == other.designer and cover.names_books(books, own, other)
-    :apart(_, _) => false
+    :apart(..) | :renamed(..) => false
   }
 }
 

@@ -26,6 +26,7 @@ fn heard(before: Cover?, after: Cover?) -> List<Text> {
     :alike(other) => "{notice.reader}: like {other.designer} {other.due} {other.qualities}"
     :parted(other, reason, _) => "{notice.reader}: unlike {other} {reason.name}"
     :apart(_, _) => panic("it's only in old data")
+    :renamed(..) => panic("no name has changed")
   })
 }
 

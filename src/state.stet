@@ -16,7 +16,7 @@ pub data Draft { due: time.Date, artwork: Grid }
 pub Draft is store.Row
 
 pub data Summary { name: Text, due: time.Date, series: Series, lookalikes: Int }
-pub type Refusal = superseded | no_such_book | too_many_books | too_many_drafts
+pub type Refusal = superseded | no_such_book | name_taken | too_many_books | too_many_drafts
 
 // A designer, and their name for the book.
 type BookKey = (Text, Text)
@@ -313,6 +313,23 @@ pub fn State.set_series(edit self, designer: Str, from: Int, name: Str, series: 
   @revise(designer, from, name, Book { ..book, series })
 }
 
+// Gives the book a new name. That mustn't be another of their books', whose draft would be lost.
+pub fn State.rename(edit self, designer: Str, from: Int, name: Str, new_name: Str) {
+  @refuse_superseded(designer, from)
+  book = @books.get((designer, name)) else fail Refusal.no_such_book
+  if new_name != name and @books.has((designer, new_name)) { fail Refusal.name_taken }
+
+  @revisers.put(designer, from)
+  if new_name == name { return }
+
+  tree = @tree()
+  own = @cover_of((designer, name)) else panic("it's in the table")
+  @books.remove((designer, name))  // This comes first, since the table may be full.
+  @books.put((designer, new_name), book)
+  @inboxes.deliver_all(revision.rename_notices(tree, own, new_name))
+  @index.put(only_row, tree.removing(own).adding(Cover { ..own, book: new_name }))
+}
+
 // Removes the book, if the designer has it.
 pub fn State.withdraw(edit self, designer: Str, from: Int, name: Str) {
   claim if (old self).is_superseded(designer, from) { fails Refusal.superseded } else { succeeds }
@@ -502,7 +519,7 @@ spec fn is_fair_news(news: News, reader: Str, revised: BookKey, books: Books) ->
       and books.row((about.designer, about.books.other)) is some(other)
       and (own.series is :standalone or own.series != other.series)
     :parted(designer, _, pair) => revised == (reader, pair.own) or revised == (designer, pair.other)
-    :apart(_, _) => false
+    :apart(..) | :renamed(..) => false
   }
 }
 

@@ -40,6 +40,7 @@ fn read_inbox(edit state: State, reader: Str, edit believed: Set<(BookKey, BookK
       :alike(likeness) => expect believed.add(pair_of(reader, likeness.designer, likeness.books))
       :parted(other, _, books) => expect believed.swap_remove(pair_of(reader, other, books))
       :apart(_, _) => panic("it's only in old data")
+      :renamed(..) => panic("no name has changed")
     }
   }
 

@@ -147,6 +147,10 @@ fn respond(caller: VerifiedUser, connection_number: Int, request: Request) -> Te
     request == :set_series(name, series) and from == connection_number
   }
 
+  claim before State.rename(_, _, from, name, new_name) {
+    request == :rename(name, new_name) and from == connection_number
+  }
+
   claim before State.withdraw(_, _, from, name) {
     request == :withdraw(name) and from == connection_number
   }
@@ -156,6 +160,7 @@ fn respond(caller: VerifiedUser, connection_number: Int, request: Request) -> Te
   // A change is only confirmed once it has been made and saved.
   claim if succeeds and request is :publish(..) { State.publish returned _ }
   claim if succeeds and request is :set_series(..) { State.set_series returned _ }
+  claim if succeeds and request is :rename(..) { State.rename returned _ }
   claim if succeeds and request is :withdraw(_) { State.withdraw returned _ }
   claim if succeeds and request is :seen(_) { Inboxes.mark_seen returned _ }
   claim if succeeds and request is not :list(_) | :books { saved_state.Database.change returned _ }
@@ -180,7 +185,7 @@ fn respond(caller: VerifiedUser, connection_number: Int, request: Request) -> Te
 
   // The change tests this too, but after a disk error the store runs none, and `down` would invite
   // the client to send a stale draft again.
-  if request is :publish(..) | :set_series(..) | :withdraw(_) {
+  if request is :publish(..) | :set_series(..) | :rename(..) | :withdraw(_) {
     database.state().refuse_superseded(caller.user, connection_number)
   }
 
@@ -193,6 +198,10 @@ fn respond(caller: VerifiedUser, connection_number: Int, request: Request) -> Te
     :set_series(name, series) => database.change(
       by,
       (state, tx) => state.set_series(tx.user_id, connection_number, name, series),
+    )
+    :rename(name, new_name) => database.change(
+      by,
+      (state, tx) => state.rename(tx.user_id, connection_number, name, new_name),
     )
     :withdraw(name) =>
       database.change(by, (state, tx) => state.withdraw(tx.user_id, connection_number, name))
