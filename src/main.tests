@@ -912,6 +912,66 @@ test "a superseded connection's rename is refused, whatever its books and even w
   })
 }
 
+test "whatever fails, a rename is saved with its notice, and sending it again announces it once" {
+  with_ann_on(1, () => {
+    _ = after_ok(send("A1", "BOOK dune SERIES saga {moon_draft}"))
+    reply = simulate(() => send("A1", "BOOK dune RENAME emma"))
+    wait(10s)  // A slow save may outlast its connection.
+
+    expect come_back("ann", "A2") == "ALIKE 1 bo 2027-09-14 palette,layout 0 dune -\n"
+    outcome = come_back("bo", "bo again") + send("A2", "BOOKS")
+    alike = "ALIKE 1 ann 2027-09-14 palette,layout 0 - dune\n"
+    renamed = "RENAMED 2 ann dune emma\n"
+    was_saved = outcome == "{alike}{renamed}OK 1\nemma 2027-09-14 saga 1\n"
+    was_dropped = outcome == "{alike}OK 1\ndune 2027-09-14 saga 1\n"
+    expect was_saved or (was_dropped and not reply.contains("OK"))
+
+    expect send("A2", "BOOK dune RENAME emma")
+      == if was_saved { "ERR no_such_book\n" } else { "OK\n" }
+    expect receive("bo again") == if was_saved { "" } else { renamed }
+    expect send("bo again", "LIST") == "OK 1\nann 2027-09-14 palette,layout 0 - emma\n"
+  })
+}
+
+test "a rename that races a new lookalike and a withdrawal leaves everyone with the right name" {
+  with_everyone(() => {
+    for designer in ["ann", "bo"] { _ = after_ok(send(designer, moon_draft)) }
+    _ = receive("ann")
+    requests = [("ann", "BOOK - RENAME dune"), ("bo", "WITHDRAW"), ("cy", "BOOK a {moon_draft}")]
+    _ = simulate(only: [], () => tasks.map(requests, ((designer, line)) => send(designer, line)))
+
+    expect heard_of_ann("bo") is "ALIKE ann 2027-09-14 palette,layout 0; APART ann withdrawn"
+      | "ALIKE ann 2027-09-14 palette,layout 0; RENAMED ann - dune; APART ann withdrawn - dune"
+    expect heard_of_ann("cy") is "ALIKE ann 2027-09-14 palette,layout 0 a dune"
+      | "ALIKE ann 2027-09-14 palette,layout 0 a -; RENAMED ann - dune"
+    expect send("cy again", "LIST") == "OK 1\nann 2027-09-14 palette,layout 0 a dune\n"
+  })
+}
+
+// Signs in again, and returns the waiting notices that are about ann, without their numbers.
+fn heard_of_ann(reader: Str) -> Text {
+  come_back(reader, "{reader} again")
+    .lines()
+    .map(line => line.words().list())
+    .filter(words => words[2] == "ann")
+    .map(words => "{words[0]} {words[2..].join(" ")}")
+    .join("; ")
+}
+
+test "when two connections give two books one name at once, neither book is lost" {
+  with_ann_on(2, () => {
+    expect send("A1", "BOOK sun {sun_draft}") == "OK\n"
+    expect send("A1", "BOOK sea SERIES saga {sea_draft}") == "OK\n"
+    requests = [("A1", "BOOK sun RENAME dune"), ("A2", "BOOK sea RENAME dune")]
+    replies = simulate(only: [], () => tasks.map(requests, ((name, line)) => send(name, line)))
+    expect replies.join("") + send(
+      "A2",
+      "BOOKS",
+    ) is "OK\nERR name_taken\nOK 2\ndune 2027-09-14 - 0\nsea 2027-09-14 saga 0\n"
+      | "ERR superseded\nOK\nOK 2\ndune 2027-09-14 saga 0\nsun 2027-09-14 - 0\n"
+  })
+}
+
 // ## The whole broker against a plain model
 
 type Designer = ann | bo | cy
@@ -945,6 +1005,7 @@ type Action =
   | withdraw
   | draft_book(Title, Line?, Design, Due)
   | move_book(Title, Line)
+  | rename_book(Title, Title)
   | withdraw_book(Title)
   | see(u8)
   | reconnect
@@ -1021,6 +1082,21 @@ fn news_for(reader: Designer, before: [Desk], after: [Desk]) -> List<Text> {
   news.sorted()
 }
 
+// Returns the reader's notice of a rename, if they get one.
+fn news_of_rename(
+  reader: Designer,
+  actor: Designer,
+  title: Title,
+  new_title: Title,
+  before: [Desk],
+) -> List<Text> {
+  is_new_name = before[Int(actor)].books[Int(new_title)] is none
+  has_lookalike = pairs_for(reader)
+    .any(pair => pair.other == actor and pair.theirs == title and pair.difference(before) is none)
+  if not (is_new_name and has_lookalike) { return [] }
+  ["RENAMED {actor.name} {title.word} {new_title.word}"]
+}
+
 // Returns the lines of the reader's LIST, for one book or for all.
 fn lookalikes(desks: [Desk], reader: Designer, only: Title? = none) -> List<Text> {
   pairs_for(reader)
@@ -1093,6 +1169,17 @@ fn act(edit desks: [Desk], actor: Designer, action: Action) -> Text {
 
       expect reply == "ERR no_such_book\n"
     }
+    :rename_book(title, new_title) => {
+      reply = send(actor.name, "BOOK {title.word} RENAME {new_title.word}")
+      if desk.books[Int(title)] is none {
+        expect reply == "ERR no_such_book\n"
+      } else if new_title != title and desk.books[Int(new_title)] is not none {
+        expect reply == "ERR name_taken\n"
+      } else {
+        desk.books.swap(Int(title), Int(new_title))
+        return after_ok(reply)
+      }
+    }
     :withdraw_book(title) => {
       desk.books[Int(title)] = none
       return after_ok(send(actor.name, "BOOK {title.word} WITHDRAW"))
@@ -1133,7 +1220,12 @@ test "every designer is sent just what a plain model sends them" (steps: Steps) 
       own_notices = act(edit desks, actor, action)
       for reader in Designer.all {
         lines = if reader == actor { copy own_notices } else { receive(reader.name) }
-        news = news_for(reader, before, desks)
+        news = if action is :rename_book(title, new_title) {
+          news_of_rename(reader, actor, title, new_title, before)
+        } else {
+          news_for(reader, before, desks)
+        }
+
         desks[Int(reader)].hear(lines, news)
         expect_lists(desks, reader)
       }
@@ -1162,6 +1254,13 @@ fn Office.connect(edit self, owner: Designer) {
   }
 }
 
+fn Office.supersede_before(edit self, at: Int) {
+  owner = @links[at].owner
+  for edit earlier in @links[..at] {
+    if earlier.owner == owner { earlier.is_superseded = true }
+  }
+}
+
 fn Office.revise(edit self, at: Int, design: Design?) {
   Link { name, owner, is_superseded } = copy @links[at]
   line = if design is some(new) { "DRAFT 2027-09-14 {new.artwork}" } else { "WITHDRAW" }
@@ -1170,10 +1269,7 @@ fn Office.revise(edit self, at: Int, design: Design?) {
     return expect_closed(name, "{line}\n", "superseded")
   }
 
-  for edit earlier in @links[..at] {
-    if earlier.owner == owner { earlier.is_superseded = true }
-  }
-
+  @supersede_before(at)
   before = copy @desks
   @desks[Int(owner)].books[Int(Title.plain)] =
     design.map(new => Work { design: new, due: :first, line: :no_series })
@@ -1188,10 +1284,24 @@ fn Office.revise(edit self, at: Int, design: Design?) {
   }
 }
 
+fn Office.rename_to_same_name(edit self, at: Int) {
+  Link { name, owner, is_superseded } = copy @links[at]
+  line = "BOOK - RENAME -"
+  if is_superseded {
+    _ = @links.remove(at)
+    expect_closed(name, "{line}\n", "superseded")
+  } else if @desks[Int(owner)].books[Int(Title.plain)] is none {
+    expect send(name, line) == "ERR no_such_book\n"
+  } else {
+    @supersede_before(at)
+    expect send(name, line) == "OK\n"
+  }
+}
+
 fn Office.make_move(edit self, edit rng: random.Rng) {
   at = rng.below(@links.size)
   Link { name, owner, .. } = copy @links[at]
-  match rng.below(48) {
+  match rng.below(52) {
     0..=8 => @revise(at, rng.choice(Design.all))
     9..=12 => @revise(at, none)
     13..=15 => expect send(name, "DRAFT 2027-02-30 102040") == "ERR bad_date\n"
@@ -1209,6 +1319,7 @@ fn Office.make_move(edit self, edit rng: random.Rng) {
       expect_closed("stranger", "HELLO {token_of(owner.name)}-or-so\n", "bad_token")
       close("stranger")
     }
+    24..=27 => @rename_to_same_name(at)
     else => @connect(owner)
   }
 }

@@ -40,7 +40,15 @@ fn read_inbox(edit state: State, reader: Str, edit believed: Set<(BookKey, BookK
       :alike(likeness) => expect believed.add(pair_of(reader, likeness.designer, likeness.books))
       :parted(other, _, books) => expect believed.swap_remove(pair_of(reader, other, books))
       :apart(_, _) => panic("it's only in old data")
-      :renamed(..) => panic("no name has changed")
+      :renamed(other, old_name, new_name) => {
+        known =
+          believed.keys().filter(((own, book)) => own.0 == reader and book == (other, old_name))
+        expect not known.is_empty()
+        for (own, book) in known {
+          believed.swap_remove((own, book))
+          expect believed.add((own, (other, new_name)))
+        }
+      }
     }
   }
 
@@ -57,7 +65,7 @@ test "what designers have heard is what comparing every pair finds, and nothing 
     designer = designers[rng.below(designers.size)]
     name = names[rng.below(names.size)]
     series = choices[rng.below(choices.size)]
-    match rng.below(7) {
+    match rng.below(8) {
       0 => {
         state.withdraw(designer, 1, name)
         latest.swap_remove((designer, name))
@@ -67,6 +75,23 @@ test "what designers have heard is what comparing every pair finds, and nothing 
         book.series = series
       } else {
         expect state.set_series(designer, 1, name, series) fails :no_such_book
+      }
+      2 => {
+        new_name = names[rng.below(names.size)]
+        if not latest.has((designer, name)) {
+          expect state.rename(designer, 1, name, new_name) fails :no_such_book
+        } else if new_name != name and latest.has((designer, new_name)) {
+          expect state.rename(designer, 1, name, new_name) fails :name_taken
+        } else {
+          state.rename(designer, 1, name, new_name)
+          book = latest.swap_remove((designer, name)) else panic("they have it")
+          latest[(designer, new_name)] = Cover { ..book, book: new_name }
+
+          // They get no notice of it, but they know what they've called their own book.
+          believed = Set.of(believed.keys().map(((own, other)) => {
+            (if own == (designer, name) { (designer, new_name) } else { own }, other)
+          }))
+        }
       }
       else => {
         draft = random_draft(edit rng)
@@ -157,6 +182,18 @@ test "a change to someone else's draft or series is refused" {
   caller = each("ann", "bo", "")
   book = each(some(plain_book(1)), some(Book { ..plain_book(0), series: :named("saga") }), none)
   expect broken_rule(caller, (edit state) => state.revise("ann", 1, "-", book))
+    == if caller == "ann" {
+      none
+    } else {
+      some("only its designer can replace or withdraw a draft")
+    }
+}
+
+test "a change that renames someone else's book is refused" {
+  caller = each("ann", "bo", "")
+  expect broken_rule(caller, (edit state) => state.rename("ann", 1, "-", "dune") catch _ {
+    panic("she has that book")
+  })
     == if caller == "ann" {
       none
     } else {
