@@ -1,7 +1,8 @@
 #!/usr/bin/env python3
 """Fills the built broker with 50 books for each of 40 designers, which makes the longest LIST.
 
-It does that once with short names and small grids, and once with the longest and the largest.
+Then it renames one book and revises it. It does all that once with short names and small
+grids, and once with the longest and the largest.
 """
 import os
 import socket
@@ -21,6 +22,7 @@ class Designer:
         self.socket = socket.create_connection(("127.0.0.1", PORT), timeout=60)
         self.lines = self.socket.makefile()
         self.notices = []
+        self.last_number = None
         assert self.ask(f"HELLO the-secret-token-of-{name}") == f"OK {name}"
 
     def read(self):
@@ -29,8 +31,8 @@ class Designer:
     def ask(self, request):
         """Returns the reply, and keeps the notices that came before it, without their numbers."""
         self.socket.sendall(f"{request}\n".encode())
-        while (line := self.read()).startswith(("ALIKE", "APART", "MISSED")):
-            kind, _, *rest = line.split()
+        while (line := self.read()).startswith(("ALIKE", "APART", "RENAMED", "MISSED")):
+            kind, self.last_number, *rest = line.split()
             self.notices.append(" ".join([kind, *rest]))
         return line
 
@@ -77,13 +79,24 @@ def fill_and_list(names, books, series, artwork):
 
     assert len(ann.news()) == 97_500
     assert all(other.news() for other in others)
-    first = books[0]
-    assert ann.ask(f"BOOK {first} DRAFT 2027-09-14 {SUN}") == "OK"
+    renamed = "last".ljust(len(books[0]), "x")
+    assert ann.ask(f"BOOK {books[0]} RENAME {books[1]}") == "ERR name_taken"
+    assert ann.ask(f"BOOK {books[0]} RENAME {renamed}") == "OK"
+    assert ann.news() == []
+    for other in others:
+        assert other.news() == [f"RENAMED {ann.name} {books[0]} {renamed}"]
+        assert other.last_number == "2501"
+    assert ann.listing("BOOKS") == [
+        f"{book} 2027-09-14 - 1950" for book in sorted([renamed, *books[1:]])
+    ]
+    report("renaming")
+
+    assert ann.ask(f"BOOK {renamed} DRAFT 2027-09-14 {SUN}") == "OK"
     assert ann.news() == sorted(
-        f"APART {other.name} looks {first} {theirs}" for other in others for theirs in books
+        f"APART {other.name} looks {renamed} {theirs}" for other in others for theirs in books
     )
     for other in others:
-        assert other.news() == [f"APART {ann.name} looks {own} {first}" for own in in_order]
+        assert other.news() == [f"APART {ann.name} looks {own} {renamed}" for own in in_order]
     report("revising")
 
 
