@@ -98,8 +98,34 @@ fn endings(own: Cover, others: [Cover], after: Cover?) -> List<Notice> {
 
 // Each designer who has a lookalike of `own` is told once, however many they have.
 pub fn rename_notices(tree: Tree, own: Cover, new_name: Str) -> List<Notice> {
-  readers = Set.of(tree.lookalikes(own).map(other => other.designer))
-  readers.keys().map(reader => Notice { reader, news: :renamed(own.designer, own.book, new_name) })
+  claim every reader: Text {
+    result.count(notice => notice.reader == reader)
+      == if any other in contents(tree) { other.designer == reader and are_alike(own, other) } {
+        1
+      } else {
+        0
+      }
+  }
+
+  claim every notice in result { notice.news == :renamed(own.designer, own.book, new_name) }
+
+  others = tree.lookalikes(own)
+  var readers = Set<Text>(), told = List<Notice>()
+  for done, other in others {
+    invariant every reader: Text {
+      readers.has(reader) == any each in others[..done] { each.designer == reader }
+    }
+
+    invariant every reader: Text {
+      told.count(notice => notice.reader == reader) == if readers.has(reader) { 1 } else { 0 }
+    }
+
+    if readers.add(other.designer) {
+      told.push(Notice { reader: other.designer, news: :renamed(own.designer, own.book, new_name) })
+    }
+  }
+
+  told
 }
 
 // Returns the covers that resemble one version of a cover, but not the other.

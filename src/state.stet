@@ -77,6 +77,9 @@ pub State is saved_state.Stored {
       proved require if before.is_indexed() and before.inboxes.is_valid() {
         after.has_no_news_since(before)
           or any name: Text { after.announces_revision(before, tx.user_id, name) }
+          or any name: Text {
+            any new_name: Text { after.announces_rename(before, tx.user_id, name, new_name) }
+          }
       }
 
       proved require after.keeps_superseded(before, tx.user_id)
@@ -315,6 +318,31 @@ pub fn State.set_series(edit self, designer: Str, from: Int, name: Str, series: 
 
 // Gives the book a new name. That mustn't be another of their books', whose draft would be lost.
 pub fn State.rename(edit self, designer: Str, from: Int, name: Str, new_name: Str) {
+  claim if (old self).is_superseded(designer, from) {
+    fails Refusal.superseded
+  } else if (old @books).row((designer, name)) is none {
+    fails Refusal.no_such_book
+  } else if new_name != name and (old @books).row((designer, new_name)) is not none {
+    fails Refusal.name_taken
+  } else {
+    succeeds
+  }
+
+  claim if fails { identical(self, old self) }
+  claim if succeeds {
+    @revisers.row(designer) == from and @revisers.differs_only_at(old @revisers, designer)
+  }
+
+  claim if new_name == name { identical(self, State { ..old self, revisers: @revisers }) }
+  claim if succeeds and new_name != name {
+    is_moved(@books, old @books, (designer, name), (designer, new_name))
+      and if (old self).is_indexed() and (old @inboxes).is_valid() {
+        @announces_rename(old self, designer, name, new_name)
+      }
+  }
+
+  claim if (old self).is_indexed() { @is_indexed() }
+
   @refuse_superseded(designer, from)
   book = @books.get((designer, name)) else fail Refusal.no_such_book
   if new_name != name and @books.has((designer, new_name)) { fail Refusal.name_taken }
@@ -326,8 +354,28 @@ pub fn State.rename(edit self, designer: Str, from: Int, name: Str, new_name: St
   own = @cover_of((designer, name)) else panic("it's in the table")
   @books.remove((designer, name))  // This comes first, since the table may be full.
   @books.put((designer, new_name), book)
-  @inboxes.deliver_all(revision.rename_notices(tree, own, new_name))
-  @index.put(only_row, tree.removing(own).adding(Cover { ..own, book: new_name }))
+
+  told = revision.rename_notices(tree, own, new_name)
+  prove if (old self).is_indexed() {
+    every reader: Text {
+      inboxes.addressed_to(told, reader).size
+        == if owns_lookalike(reader, own, old @books) { 1 } else { 0 }
+    }
+  } by {
+    prove every other: Cover { contents(tree).has(other) == is_latest(other, old @books) }
+  }
+
+  @inboxes.deliver_all(told)
+  prove if (old self).is_indexed() and (old @inboxes).is_valid() {
+    @tells_of_rename(old self, own, new_name)
+  }
+
+  renamed = Cover { ..own, book: new_name }
+  prove every each: Cover {
+    is_latest(each, @books) == (each == renamed or (each != own and is_latest(each, old @books)))
+  }
+
+  @index.put(only_row, tree.removing(own).adding(renamed))
 }
 
 // Removes the book, if the designer has it.
@@ -508,6 +556,50 @@ spec fn State.is_after(self, before: State, key: BookKey, revised: Revision) -> 
     and @inboxes.received(before.inboxes, told)
 }
 
+// The book is now under a key that was free, and nothing else about it or any other has changed.
+spec fn is_moved(books: Books, before: Books, key: BookKey, new_key: BookKey) -> Bool {
+  before.row(key) is not none
+    and before.row(new_key) is none
+    and books.row(key) is none
+    and identical(books.row(new_key), before.row(key))
+    and every other: BookKey {
+      other == key or other == new_key or identical(books.row(other), before.row(other))
+    }
+}
+
+// Just the book's name has changed, and the inboxes have received just the news of that.
+spec fn State.announces_rename(
+  self,
+  before: State,
+  designer: Str,
+  name: Str,
+  new_name: Str,
+) -> Bool {
+  is_moved(@books, before.books, (designer, name), (designer, new_name)) and any own: Cover {
+    is_current(own, (designer, name), before.books) and @tells_of_rename(before, own, new_name)
+  }
+}
+
+// Each designer who has a lookalike of `own` has been given one notice, which has both names.
+// Nobody else has been given any.
+spec fn State.tells_of_rename(self, before: State, own: Cover, new_name: Str) -> Bool {
+  every reader: Text {
+    if owns_lookalike(reader, own, before.books) {
+      @inboxes.given(reader) == before.inboxes.given(reader) + 1
+        and @inboxes.notice(reader, @inboxes.given(reader))
+          == :renamed(own.designer, own.book, new_name)
+    } else {
+      @inboxes.given(reader) == before.inboxes.given(reader)
+    }
+  }
+}
+
+spec fn owns_lookalike(reader: Str, own: Cover, books: Books) -> Bool {
+  any other: Cover {
+    other.designer == reader and is_latest(other, books) and cover.are_alike(own, other)
+  }
+}
+
 // The news names the revised book. If it's an ALIKE, both books exist, and they're neither by one
 // designer nor in one series.
 spec fn is_fair_news(news: News, reader: Str, revised: BookKey, books: Books) -> Bool {
@@ -533,7 +625,8 @@ spec fn State.has_only_fair_news(self, before: State, revised: BookKey) -> Bool 
   }
 }
 
-// `State.rules` proves these two conditions of every change that gives anyone a notice.
+// `State.rules` proves these two conditions of every change that gives anyone a notice, other than
+// a rename.
 pub proof fn a_revision_is_fair(before: State, after: State, designer: Str, name: Str) {
   require after.inboxes.is_valid() and after.announces_revision(before, designer, name)
   claim after.has_only_fair_news(before, (designer, name))
@@ -546,6 +639,34 @@ pub proof fn a_revision_is_fair(before: State, after: State, designer: Str, name
     prove every other in revised.covers { is_latest(other, before.books) }
     prove every notice in revised.told {
       is_fair_news(notice.news, notice.reader, (designer, name), after.books)
+    }
+  }
+}
+
+// A renamed book has the same lookalikes as before.
+pub proof fn a_rename_keeps_lookalikes(before: State, after: State, own: Cover, new_name: Str) {
+  require is_latest(own, before.books)
+  require after.announces_rename(before, own.designer, own.book, new_name)
+  claim is_latest(Cover { ..own, book: new_name }, after.books)
+  claim every other: Cover {
+    (is_latest(other, after.books) and cover.are_alike(Cover { ..own, book: new_name }, other))
+      == (is_latest(other, before.books) and cover.are_alike(own, other))
+  }
+}
+
+// Nobody is given an ALIKE or an APART for a rename, and its designer is given nothing.
+pub proof fn a_rename_raises_no_alarm(
+  before: State,
+  after: State,
+  designer: Str,
+  name: Str,
+  new_name: Str,
+) {
+  require after.announces_rename(before, designer, name, new_name)
+  claim after.inboxes.given(designer) == before.inboxes.given(designer)
+  claim every reader: Text {
+    every number in before.inboxes.given(reader) + 1..=after.inboxes.given(reader) {
+      after.inboxes.notice(reader, number) is some(:renamed(..))
     }
   }
 }
