@@ -912,6 +912,17 @@ test "a superseded connection's rename is refused, whatever its books and even w
   })
 }
 
+test "a full disk refuses a rename, unless the name stays the same" {
+  with_ann_on(2, () => {
+    _ = after_ok(send("A1", moon_draft))
+    for connection in ["A2", "bo"] { _ = receive(connection) }
+    set_disk_fault(:full)
+    expect_closed("A2", "BOOK - RENAME dune\n", "down")
+    expect send("A1", "BOOK - RENAME -") == "OK\n"
+    expect send("bo", "LIST") == "OK 1\n{like_ann}"
+  })
+}
+
 test "whatever fails, a rename is saved with its notice, and sending it again announces it once" {
   with_ann_on(1, () => {
     _ = after_ok(send("A1", "BOOK dune SERIES saga {moon_draft}"))
