@@ -28,6 +28,8 @@ There's no TLS, so keep it on a network that you trust. Connect with something l
 
 Data from before there were books is upgraded as the broker starts, with no notices. Each draft becomes its designer's book `-`, in no series. That start rewrites the data, and takes about twice the usual memory. An older build can't open the data afterward, so copy the folder first if you may want to go back.
 
+Data from before there were renames opens as it is. A build from before then can't open it once a `RENAMED` notice has been saved.
+
 ## The protocol
 | Request | Reply | Meaning |
 |-|-|-|
@@ -35,6 +37,7 @@ Data from before there were books is upgraded as the broker starts, with no noti
 | `BOOK name DRAFT yyyy-mm-dd row row …` | `OK` | Creates that book of yours, in no series, or replaces its draft and keeps its series. The date is the day that it's due out. A row is `rrggbb` colors joined by commas. Each side of the grid has 1 to 64 cells. |
 | `BOOK name SERIES series` | `OK` | Puts the book in that series, or in none for `-`. |
 | `BOOK name SERIES series DRAFT yyyy-mm-dd row row …` | `OK` | Does both as one change, with no notice about a state in between. |
+| `BOOK old RENAME new` | `OK` | Gives your book `old` the name `new`, and frees the old name. It keeps its draft, date, series and lookalikes. The new name may be `-`, but not the name of another of your books. Renaming a book to the name that it has is a change that sends no notice. |
 | `BOOK name WITHDRAW` | `OK` | Removes the book, if you have it, and forgets its series. |
 | `BOOK name LIST` | `OK n`, then n lines of `designer due qualities distance yours theirs` | Gives the books that resemble this one now. They go closest first, and then by designer, your book and their book, in byte order. |
 | `DRAFT yyyy-mm-dd row row …` and `WITHDRAW` | `OK` | Act on your book named `-`. |
@@ -50,14 +53,15 @@ Notices arrive between replies, and you have one inbox for all your books. Books
 |-|-|
 | `ALIKE number designer due qualities distance yours theirs` | That designer's book has started to resemble one of yours. The qualities are `palette`, `layout` or `palette,layout`. |
 | `APART number designer reason yours theirs` | It no longer does. The reason is the first that's true of `withdrawn`, `looks`, `dates` and `series`. |
+| `RENAMED number designer old new` | That designer has renamed a book that resembles one of yours. You get one, however many of yours it resembles, and it always has both names. Earlier notices keep the old name. |
 | `MISSED count` | Only your latest 2,000 unseen notices are kept, and this many were dropped. `LIST` shows where things stand. |
 
-`yours` and `theirs` name the two books. Both are left off when both are `-`, in a notice and in a `LIST`. One change's notices may come in any order.
+`yours` and `theirs` name the two books. Both are left off when both are `-`, in an `ALIKE`, an `APART` and a `LIST`. One change's notices may come in any order.
 
-A refusal is `ERR word`. The connection stays open after `bad_name`, `bad_date`, `bad_grid`, `bad_number`, `no_such_notice`, `no_such_book` (for `BOOK name LIST`, or `SERIES` without a draft), `too_many_books` (you may have 50) and `too_many_drafts` (the broker has room for 2,000 books). A book can still be revised at either limit. It closes after `hello_first`, `bad_token`, `try_later`, `unknown_command`, `too_long`, `superseded`, `too_many_connections` and `down`. After `down` or no reply, a change may or may not have been saved, and it's safe to send it again.
+A refusal is `ERR word`. The connection stays open after `bad_name`, `bad_date`, `bad_grid`, `bad_number`, `no_such_notice`, `no_such_book` (for `BOOK name LIST`, `RENAME`, or `SERIES` without a draft), `name_taken` (for a `RENAME` to the name of another of your books), `too_many_books` (you may have 50) and `too_many_drafts` (the broker has room for 2,000 books). A book can still be revised or renamed at either limit. It closes after `hello_first`, `bad_token`, `try_later`, `unknown_command`, `too_long`, `superseded`, `too_many_connections` and `down`. After `down` or no reply, a change may or may not have been saved, and it's safe to send it again. A rename that's sent again gets `no_such_book` if the first one was saved, and `BOOKS` shows the name that the book has.
 
 ### Several connections
-Your connections are ordered by when they signed in. Once a `DRAFT`, a `SERIES` or a `WITHDRAW` from one of them is accepted, even one that changes nothing, those that signed in before it are superseded, for all your books. A well-formed `DRAFT`, `SERIES` or `WITHDRAW` on a superseded connection gets `ERR superseded`, changes nothing and closes it, even if it was sent earlier and was still waiting its turn. Until then that connection still gets notices, and may use `LIST`, `BOOKS` and `SEEN`. Signing in, `LIST`, `BOOKS`, `SEEN` and refused requests supersede nothing, and a new connection can always publish.
+Your connections are ordered by when they signed in. Once a `DRAFT`, a `SERIES`, a `RENAME` or a `WITHDRAW` from one of them is accepted, even one that changes nothing, those that signed in before it are superseded, for all your books. A well-formed `DRAFT`, `SERIES`, `RENAME` or `WITHDRAW` on a superseded connection gets `ERR superseded`, changes nothing and closes it, even if it was sent earlier and was still waiting its turn. Until then that connection still gets notices, and may use `LIST`, `BOOKS` and `SEEN`. Signing in, `LIST`, `BOOKS`, `SEEN` and refused requests supersede nothing, and a new connection can always publish.
 
 The order is that of signing in, and not of connecting or sending. So wait for the reply to `HELLO` before you send a change or open another connection. Otherwise a connection that you've dropped may sign in after its replacement, and count as the newer one.
 
@@ -79,8 +83,9 @@ These are proved for any covers:
 
 These are proved for every change that the broker can make, including any that's added later:
 - The tree has each book's latest cover once, with its series, and no other cover.
-- It revises at most one book, and leaves every other as it was. Each notice that it gives is about that book.
-- A revision gives each of the two designers one notice for every resemblance that starts or ends among the latest drafts. There are no other notices. So a standing resemblance isn't announced again, and nobody is given an `ALIKE` for two books that are then by one designer, in one series or due far apart. Each notice names the other designer and both books. An `ALIKE` has the other book's date, and the right qualities and distance. An `APART` has the right reason.
+- It revises or renames at most one book, and leaves every other as it was. Each notice that it gives is about that book.
+- A revision gives each of the two designers one notice for every resemblance that starts or ends among the latest drafts. It gives no other notices. So a standing resemblance isn't announced again, and nobody is given an `ALIKE` for two books that are then by one designer, in one series or due far apart. Each notice names the other designer and both books. An `ALIKE` has the other book's date, and the right qualities and distance. An `APART` has the right reason.
+- A renamed book has the same draft, date, series and lookalikes, and never takes the place of another. Each designer who has a lookalike of it is given one `RENAMED`, with its designer and both names. A rename gives no other notices, so there's no `ALIKE` or `APART`, and its own designer gets none.
 - Each notice goes into its reader's inbox once, under their next number. It stays there unchanged until it's marked `SEEN` or 2,000 later ones crowd it out. A seen notice never returns, and no number is used twice. That one revision can't bring more than 2,000 is only tested.
 - A change that's made for one designer can't change another's books, or mark another's notices as seen. This is also checked at run time, on every change, as is that the tree has as many covers as there are drafts.
 - A superseded connection stays superseded, and a change that's made for one designer supersedes none of another's connections.
@@ -88,7 +93,8 @@ These are proved for every change that the broker can make, including any that's
 These are proved of each request, once it's been parsed:
 - It makes no change but the one that it asks for, and only succeeds once that's saved. Nothing but a `SEEN` marks a notice as seen.
 - A draft that's accepted is that book's latest, and the book keeps its series unless one is given. There's room for it unless it would be the designer's 51st book or the broker's 2,001st. `SERIES` changes just the series, and is refused if there's no such book. `WITHDRAW` removes the book. None of them touches another book.
-- A `DRAFT`, a `SERIES` or a `WITHDRAW` that's accepted supersedes just the designer's connections that signed in earlier. One from a superseded connection is refused and changes nothing. A connection keeps its place in that order, but that it takes its place before `HELLO` is answered, and that the order begins again at a restart, is only tested.
+- `RENAME` gives the book the name that was asked for. Unless its connection is superseded, it's refused just if there's no such book or another of theirs has that name, and never for either limit. A refusal changes nothing, and a rename to the same name changes no book and gives no notice.
+- A `DRAFT`, a `SERIES`, a `RENAME` or a `WITHDRAW` that's accepted supersedes just the designer's connections that signed in earlier. One from a superseded connection is refused and changes nothing. A connection keeps its place in that order, but that it takes its place before `HELLO` is answered, and that the order begins again at a restart, is only tested.
 - `SEEN` takes any number up to their last notice, and marks nothing past the number that it names.
 - `LIST` has each alike pair once, for all their books or for the one that it names, and no others. They're in the order given above. It's refused just if it names a book that they don't have.
 - `BOOKS` has each of their books once, in order, with the right date, series and count.
@@ -98,8 +104,8 @@ These are proved of a designer's connections:
 - At most 8 count as signed in. One that signs in displaces only its own designer's earliest, and only if they had 8. A displaced connection begins no more requests. That it's then closed, that one which ends stops counting, and that this leaves room for other designers, is only tested.
 
 The proofs stop here:
-- They take the store's word for its tables, and for saving a change whole or not at all. It may refuse any change, as when the disk is full, so it's only tested that good requests succeed. That confirmed drafts, series, notices and `SEEN`s survive crashes, power failures and a bad disk is only tested, and so is upgrading old data.
+- They take the store's word for its tables, and for saving a change whole or not at all. It may refuse any change, as when the disk is full, so it's only tested that good requests succeed. That confirmed drafts, series, names, notices and `SEEN`s survive crashes, power failures and a bad disk is only tested, and so is upgrading old data.
 - Those about notices start from inboxes that hold just their latest unseen notices. A new broker's do, and every change keeps them so, but inboxes that are read from disk aren't checked.
 - Parsing a request, choosing between `OK` and `ERR`, and the wording of replies and notices are only tested. So are waking a connection for a new notice, that it reads the newest saved state, signing in, that a change is made for the designer whose token was given, and the timeouts.
 
-The whole broker is tested against a plain model that compares every pair, through reconnections and power cuts, and with several connections for each designer. test/session.py runs the built broker with 2,000 of the largest grids, test/books.py asks it for the longest `LIST`, test/upgrade.py starts it on data from before there were books, and test/connections.py signs in more often than it has files for.
+The whole broker is tested against a plain model that compares every pair, through reconnections and power cuts, and with several connections for each designer. test/session.py runs the built broker with 2,000 of the largest grids, test/books.py asks it for the longest `LIST` and renames a book while it's full, test/upgrade.py starts it on data from before there were books and from before renames, and test/connections.py signs in more often than it has files for.
