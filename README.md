@@ -79,12 +79,13 @@ Changing those three limits in the code sends no notices, even where it joins or
 These are proved for any covers:
 - Measuring a grid never panics, and gives the palette and the layout that a plain formula does. Whether those capture how a cover looks is only tested, on examples.
 - The distance is the same whole number in both directions, and so are the verdict and the matching qualities. Lookalikes always have a quality that matches.
-- A search of the tree finds exactly the covers in it that comparing each one would find. It measures no more distances than there are covers and vantages in the branches that it can't rule out. That those are few, and that the tree stays shallow, is only tested.
+- A search of the tree finds exactly the covers in it that comparing each one would find. It skips each branch that's too far away to hold a lookalike. That this makes it fast is only tested.
 
 These are proved for every change that the broker can make, including any that's added later:
 - The tree has each book's latest cover once, with its series, and no other cover.
-- It revises or renames at most one book, and leaves every other as it was. Each notice that it gives is about that book.
-- A revision gives each of the two designers one notice for every resemblance that starts or ends among the latest drafts. It gives no other notices. So a standing resemblance isn't announced again, and nobody is given an `ALIKE` for two books that are then by one designer, in one series or due far apart. Each notice names the other designer and both books. An `ALIKE` has the other book's date, and the right qualities and distance. An `APART` has the right reason.
+- A change revises or renames at most one book, and leaves every other as it was. Each notice that it gives is about that book. (A revision is a new draft, a change of series or a withdrawal.)
+- When a revision starts or ends a resemblance, each of the two designers is given one notice. A revision gives no other notices. So a standing resemblance isn't announced again, and nobody is given an `ALIKE` for two books that are then by one designer, in one series or due far apart.
+- An `ALIKE` or an `APART` names the other designer and both books. An `ALIKE` has the other book's date, and the right qualities and distance. An `APART` has the right reason.
 - A renamed book has the same draft, date, series and lookalikes, and never takes the place of another. Each designer who has a lookalike of it is given one `RENAMED`, with its designer and both names. A rename gives no other notices, so there's no `ALIKE` or `APART`, and its own designer gets none.
 - Each notice goes into its reader's inbox once, under their next number. It stays there unchanged until it's marked `SEEN` or 2,000 later ones crowd it out. A seen notice never returns, and no number is used twice. That one revision can't bring more than 2,000 is only tested.
 - A change that's made for one designer can't change another's books, or mark another's notices as seen. This is also checked at run time, on every change, as is that the tree has as many covers as there are drafts.
@@ -93,10 +94,10 @@ These are proved for every change that the broker can make, including any that's
 These are proved of each request, once it's been parsed:
 - It makes no change but the one that it asks for, and only succeeds once that's saved. Nothing but a `SEEN` marks a notice as seen.
 - A draft that's accepted is that book's latest, and the book keeps its series unless one is given. There's room for it unless it would be the designer's 51st book or the broker's 2,001st. `SERIES` changes just the series, and is refused if there's no such book. `WITHDRAW` removes the book. None of them touches another book.
-- `RENAME` gives the book the name that was asked for. Unless its connection is superseded, it's refused just if there's no such book or another of theirs has that name, and never for either limit. A refusal changes nothing, and a rename to the same name changes no book and gives no notice.
-- A `DRAFT`, a `SERIES`, a `RENAME` or a `WITHDRAW` that's accepted supersedes just the designer's connections that signed in earlier. One from a superseded connection is refused and changes nothing. A connection keeps its place in that order, but that it takes its place before `HELLO` is answered, and that the order begins again at a restart, is only tested.
+- `RENAME` gives the book the name that was asked for. It's refused if there's no such book, or another of theirs has that name. Being at the limit of 50 or 2,000 books doesn't stop it. A refusal changes nothing, and a rename to the same name changes no book and gives no notice.
+- A `DRAFT`, a `SERIES`, a `RENAME` or a `WITHDRAW` that's accepted supersedes just the designer's connections that signed in earlier. One from a superseded connection is refused and changes nothing. A connection keeps its place in that order. It's only tested that it takes its place before `HELLO` is answered, and that the order begins again at a restart.
 - `SEEN` takes any number up to their last notice, and marks nothing past the number that it names.
-- `LIST` has each alike pair once, for all their books or for the one that it names, and no others. They're in the order given above. It's refused just if it names a book that they don't have.
+- `LIST` has each alike pair once, for all their books or for the one that it names, and no others. They're in the order given above. It's refused if it names a book that they don't have.
 - `BOOKS` has each of their books once, in order, with the right date, series and count.
 - A connection reads only its own designer's inbox. Each read takes the waiting notices in order, from where the last one ended, and has the right count for `MISSED`. What it read is passed on to be sent before the connection waits again.
 
@@ -104,8 +105,11 @@ These are proved of a designer's connections:
 - At most 8 count as signed in. One that signs in displaces only its own designer's earliest, and only if they had 8. A displaced connection begins no more requests. That it's then closed, that one which ends stops counting, and that this leaves room for other designers, is only tested.
 
 The proofs stop here:
-- They take the store's word for its tables, and for saving a change whole or not at all. It may refuse any change, as when the disk is full, so it's only tested that good requests succeed. That confirmed drafts, series, names, notices and `SEEN`s survive crashes, power failures and a bad disk is only tested, and so is upgrading old data.
-- Those about notices start from inboxes that hold just their latest unseen notices. A new broker's do, and every change keeps them so, but inboxes that are read from disk aren't checked.
-- Parsing a request, choosing between `OK` and `ERR`, and the wording of replies and notices are only tested. So are waking a connection for a new notice, that it reads the newest saved state, signing in, that a change is made for the designer whose token was given, and the timeouts.
+- They say what a request does if it succeeds, and when it must be refused. That a good request gets `OK` is only tested, and a full disk can refuse one.
+- They're about one request at a time. They don't show that several changes are safe to send again together.
+- They trust the storage library to keep its tables, and to save a change whole or not at all. That confirmed drafts, series, names, notices and `SEEN`s survive crashes, power failures and a bad disk is only tested, and so is upgrading old data.
+- They assume that the inboxes are read back from disk as they were saved. Nothing checks that as the broker starts.
+- Parsing a request, choosing between `OK` and `ERR`, and writing out replies and notices are only tested. So it's proved that the right notices and lists are worked out, but only tested that every line of them is sent, with the right words.
+- It's only tested that a connection wakes for a new notice, and reads the newest saved state. So are signing in, the timeouts, and that a change is made for the designer whose token was given.
 
 The whole broker is tested against a plain model that compares every pair, through reconnections and power cuts, and with several connections for each designer. test/session.py runs the built broker with 2,000 of the largest grids, test/books.py asks it for the longest `LIST` and renames a book while it's full, test/upgrade.py starts it on data from before there were books and from before renames, and test/connections.py signs in more often than it has files for.
