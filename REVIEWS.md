@@ -38,3 +38,28 @@ All of it was on the built broker.
 - 900 strangers' idle connections, a second broker on the same data, data reached through a link, a damaged, missing or replaced journal, and renaming until a limit on file size refused it.
 
 Upgrading old data wasn't tried.
+
+## 2027-01-09, at d8d019e (a second look at the same code)
+No new bug was found. The code hasn't changed, so the bug above is still open. This review looked where that one didn't, and MOON is as above.
+
+### For the owner to decide
+None of these is counted as a bug. The first two follow from README.md's formula and limits, but they miss covers that a designer would call the same.
+- **The same design in two blacks raises no warning.** Ann's grid was nine rows of `000000`, with the third `ffffff`. Bo's, for the same day, had `231f20`, a common value for printer's black, in place of `000000`. Her `LIST` gave `OK 0`. A white mark on `1e1e1e` wasn't like one on `000000` either, though on `1a1a1a` it was.
+- **The same artwork at two grid sizes may raise no warning.** Shrinking blends fine detail into new colors, which changes the palette. `000000,ffffff,000000,ffffff ffffff,ffffff,ffffff,ffffff` wasn't like itself at half the width, `808080,808080 ffffff,ffffff`. Twelve red and white stripes at 42 by 63 were like themselves at 16 by 24, but not at 8 by 12. A big white circle on black matched at every size. README.md doesn't ask designers to agree on a size.
+- **A designer who is connected and reading can still miss notices.** Forty designers each sent 50 MOON drafts at once, without waiting for replies, and read all the while. Each was due 97,500 `ALIKE`s. The ten that I looked at got about 75,700, and about 25 `MISSED` lines. Rule 6 allows this.
+- **Rule 8's 60-second case is real.** With 1,024 files and 550 alike books, ann signed in 703 times in 29 seconds. Each time she sent two `LIST`s, and read neither. Cy was then refused for 33 seconds, and the broker had grown to 2.2 GB. Bo, who was already connected, could still publish.
+- **With very little memory, a draft gets no reply, where NOTES.md says `ERR down`.** Under `STET_MEMORY=64M`, designers published one MOON each. From about the 720th on, their connections were reset (3 times of 3). A restart showed just the confirmed drafts. At 128M and 256M, the reply was `ERR down`.
+- **Unseen notices can use up the memory, and then a `WITHDRAW` is refused too,** as NOTES.md says. At 256M that took 1,520 alike books, each by its own designer. Drafts were accepted again once half of them had sent `SEEN`.
+- **The start that upgrades old data needs room.** With no room to write, it refused to start and lost nothing, though NOTES.md says that the broker starts on a full disk. With 4 million notices at 256M, where the old build worked, it started but reset every `LIST`. One more restart cured that.
+
+### What else was tried, with no fault found
+All of it was on built brokers. A limit on file size stood in for a full disk.
+- Rule 10: 12,000 random requests without `BOOK`, sent both to this build and to f1d1498, which is from before books. Every reply, and every inbox at the end, was the same.
+- Upgrading data from ffecc3e, f1d1498 and a1a7ed2, including full inboxes and 2,000 of the largest covers. Fifty upgrades were each killed or stopped twice, at random times, and lost nothing. Going back to an older build worked or was refused as README.md says, and a refusal did no damage.
+- One `RENAME` or `WITHDRAW`, sent again on a new connection while the first was under way, 1,500 times. The replies and `BOOKS` always agreed.
+- A disk that fills and is then freed while the broker runs, and a start on a full disk with 2,000 of the largest covers.
+- 2,000 connected designers publishing MOON at once. Each got `OK` and 1,999 `ALIKE`s, in 34 seconds in all.
+- Clients that close their sending side, use CRLF, send a byte at a time, send more after an unknown command, or stall partway through a line while a notice arrives. A stop with 2,999 drafts sent ahead.
+- Hashed tokens, the hash given as a token, two tokens for one designer, and tokens that look like HTTP. A token of 506 bytes signs in, and one of 507 gets `too_long`.
+
+Real power cuts, and restoring from a backup, weren't tried.
