@@ -16,6 +16,7 @@
 10. Until someone sends `BOOK` or `BOOKS`, every reply and notice is as it was before there were books.
 11. A renamed book has the same draft, date, series and lookalikes as before.
 12. Everyone who has a lookalike of a renamed book hears of the new name once, and nobody gets an `ALIKE` or an `APART` for a rename.
+13. Sending my one unanswered change again leaves every book and every inbox as sending it once would, if nothing else has changed meanwhile.
 
 ## Other rules
 - A change in the qualities of a standing resemblance, say from palette to layout, sends no notice.

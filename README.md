@@ -58,7 +58,18 @@ Notices arrive between replies, and you have one inbox for all your books. Books
 
 `yours` and `theirs` name the two books. Both are left off when both are `-`, in an `ALIKE`, an `APART` and a `LIST`. One change's notices may come in any order.
 
-A refusal is `ERR word`. The connection stays open after `bad_name`, `bad_date`, `bad_grid`, `bad_number`, `no_such_notice`, `no_such_book` (for `BOOK name LIST`, `RENAME`, or `SERIES` without a draft), `name_taken` (for a `RENAME` to the name of another of your books), `too_many_books` (you may have 50) and `too_many_drafts` (the broker has room for 2,000 books). A book can still be revised or renamed at either limit. It closes after `hello_first`, `bad_token`, `try_later`, `unknown_command`, `too_long`, `superseded`, `too_many_connections` and `down`. After `down` or no reply, a change may or may not have been saved, and it's safe to send it again. A rename that's sent again gets `no_such_book` if the first one was saved, and `BOOKS` shows the name that the book has.
+A refusal is `ERR word`. The connection stays open after `bad_name`, `bad_date`, `bad_grid`, `bad_number`, `no_such_notice`, `no_such_book` (for `BOOK name LIST`, `RENAME`, or `SERIES` without a draft), `name_taken` (for a `RENAME` to the name of another of your books), `too_many_books` (you may have 50) and `too_many_drafts` (the broker has room for 2,000 books). A book can still be revised or renamed at either limit. It closes after `hello_first`, `bad_token`, `try_later`, `unknown_command`, `too_long`, `superseded`, `too_many_connections` and `down`.
+
+### Sending a change again
+After `down` or no reply, a change may or may not have been saved. **It's only safe to send again if it's your one unanswered change,** on all of your connections. Then, if nothing else has changed meanwhile, it leaves every book and every inbox as sending it once would. A rename that's sent again gets `no_such_book` if the first one was saved. So wait for each change's reply before you send the next.
+
+Don't send several again, since the broker can't tell a resent line from one that's meant. If `BOOK dune WITHDRAW` and `BOOK dune-2 RENAME dune` were both saved, sending them again withdraws the book that you meant to keep. A swap of two names undoes itself. To recover after several:
+1. Sign in on a new connection, and wait for the reply.
+2. Send `BOOK unused WITHDRAW`, with a name that's in none of those changes and that none of your books has, and wait for its `OK`. That changes no book, but it supersedes your earlier connections, so nothing from them can land later.
+3. Send `BOOKS`, and see which changes were made.
+4. Send those that are still needed, one at a time.
+
+`BOOKS` doesn't show grids. If it can't tell you whether a draft was saved, or which of two books has a name, send the series and the draft that each name should have.
 
 ### Several connections
 Your connections are ordered by when they signed in. Once a `DRAFT`, a `SERIES`, a `RENAME` or a `WITHDRAW` from one of them is accepted, even one that changes nothing, those that signed in before it are superseded, for all your books. A well-formed `DRAFT`, `SERIES`, `RENAME` or `WITHDRAW` on a superseded connection gets `ERR superseded`, changes nothing and closes it, even if it was sent earlier and was still waiting its turn. Until then that connection still gets notices, and may use `LIST`, `BOOKS` and `SEEN`. Signing in, `LIST`, `BOOKS`, `SEEN` and refused requests supersede nothing, and a new connection can always publish.
@@ -84,7 +95,7 @@ These are proved for any covers:
 These are proved for every change that the broker can make, including any that's added later:
 - The tree has each book's latest cover once, with its series, and no other cover.
 - A change revises or renames at most one book, and leaves every other as it was. Each notice that it gives is about that book. (A revision is a new draft, a change of series or a withdrawal.)
-- When a revision starts or ends a resemblance, each of the two designers is given one notice. A revision gives no other notices. So a standing resemblance isn't announced again, and nobody is given an `ALIKE` for two books that are then by one designer, in one series or due far apart.
+- When a revision starts or ends a resemblance, each of the two designers is given one notice. A revision gives no other notices, and none at all if it leaves its book as it was. So a standing resemblance isn't announced again, and nobody is given an `ALIKE` for two books that are then by one designer, in one series or due far apart.
 - An `ALIKE` or an `APART` names the other designer and both books. An `ALIKE` has the other book's date, and the right qualities and distance. An `APART` has the right reason.
 - A renamed book has the same draft, date, series and lookalikes, and never takes the place of another. Each designer who has a lookalike of it is given one `RENAMED`, with its designer and both names. A rename gives no other notices, so there's no `ALIKE` or `APART`, and its own designer gets none.
 - Each notice goes into its reader's inbox once, under their next number. It stays there unchanged until it's marked `SEEN` or 2,000 later ones crowd it out. A seen notice never returns, and no number is used twice. That one revision can't bring more than 2,000 is only tested.
@@ -106,7 +117,7 @@ These are proved of a designer's connections:
 
 The proofs stop here:
 - They say what a request does if it succeeds, and when it must be refused. That a good request gets `OK` is only tested, and a full disk can refuse one.
-- They're about one request at a time. They don't show that several changes are safe to send again together.
+- They're about one request at a time. That your one unanswered change is safe to send again, and the way to recover after several, are only tested.
 - They trust the storage library to keep its tables, and to save a change whole or not at all. That confirmed drafts, series, names, notices and `SEEN`s survive crashes, power failures and a bad disk is only tested, and so is upgrading old data.
 - They assume that the inboxes are read back from disk as they were saved. Nothing checks that as the broker starts.
 - Parsing a request, choosing between `OK` and `ERR`, and writing out replies and notices are only tested. So it's proved that the right notices and lists are worked out, but only tested that every line of them is sent, with the right words.

@@ -643,6 +643,13 @@ pub proof fn a_revision_is_fair(before: State, after: State, designer: Str, name
   }
 }
 
+// A revision that leaves its book as it was, as one that's sent again does, gives no notice.
+pub proof fn a_repeat_is_no_news(before: State, after: State, designer: Str, name: Str) {
+  require after.announces_revision(before, designer, name)
+  require identical(after.books.row((designer, name)), before.books.row((designer, name)))
+  claim after.has_no_news_since(before)
+}
+
 // A renamed book has the same lookalikes as before.
 pub proof fn a_rename_keeps_lookalikes(before: State, after: State, own: Cover, new_name: Str) {
   require is_latest(own, before.books)
