@@ -540,21 +540,33 @@ test "a connection that loses its seat finishes the request that's under way, an
   })
 }
 
-test "a connection that loses its seat while its output is blocked holds nobody up" {
-  blocked_for = each(59s, 61s)
+// Sends more LISTs than the network has room for the replies to, and reads nothing.
+fn block_output(connection: Str) { _ = write_bytes(connection, "LIST\n".repeat(4_000), 0s) }
+
+test "a connection that loses its seat while its output is blocked is closed within 5 seconds" {
+  blocked_for = each(3s, 5s)
   with_ann_on(8, () => {
     expect send("A1", moon_draft) == "OK\nALIKE 1 {like_bo}"
-    _ = write_bytes("A1", "LIST\n".repeat(4_000), 0s)
+    block_output("A1")
     expect come_back("ann", "A9") == "ALIKE 1 {like_bo}"
-    wait(blocked_for)
+    wait(blocked_for - 100ms)  // The sign-in has already waited that long for more lines.
 
     reply = write_bytes("A1", "", 1s)
     expect reply.is_closed()
-    if blocked_for < 60s {
-      expect reply.bytes().ends_with("{like_bo}ERR too_many_connections\n")
-    }
-
+    expect reply.bytes().ends_with("{like_bo}ERR too_many_connections\n") == (blocked_for < 5s)
     expect send("A2", "SEEN 1") == "ALIKE 1 {like_bo}OK\n"
+  })
+}
+
+test "a connection that keeps its seat while its output is blocked keeps its 60 seconds" {
+  with_ann_on(1, () => {
+    expect send("A1", moon_draft) == "OK\nALIKE 1 {like_bo}"
+    block_output("A1")
+    for i in 2..=8 { expect come_back("ann", "A{i}") == "ALIKE 1 {like_bo}" }
+    wait(each(30s, 59s))
+
+    reply = write_bytes("A1", "", 1s)
+    expect reply.bytes() == "OK 1\n{like_bo}".repeat(4_000) and not reply.is_closed()
   })
 }
 
