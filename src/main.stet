@@ -26,11 +26,11 @@ data Options is cli.Cli {
   data: cli.File,       // the folder for the drafts and notices
 }
 
-fn run_listener(address: net.Address, tokens: config.Tokens) {
+fn run_listener(address: net.Address, tokens: config.Tokens, limits: listener.Options) {
   has_listened = listener.serve(
     address.host,
     address.port,
-    talk.options,
+    limits,
     port => Console.line("listening on {address.line_with_port(port)}"),
     connection => talk.handle_connection(edit connection, tokens),
     talk.send_goodbye,
@@ -38,7 +38,9 @@ fn run_listener(address: net.Address, tokens: config.Tokens) {
   if not has_listened { tasks.quit(1) }
 }
 
-fn main() {
+fn main() { run_broker(talk.options) }
+
+fn run_broker(limits: listener.Options) {
   system.private_file_modes()  // so that this machine's other users can't read the drafts
   options = cli.read<Options>("lookalike")
   tokens = config.tokens_from_file(options.designers.path())
@@ -48,6 +50,6 @@ fn main() {
       Log.line("searches will be slow until a draft is saved: {e}")
     }
 
-    database.upkeep().run(() => run_listener(options.listen, tokens))
+    database.upkeep().run(() => run_listener(options.listen, tokens, limits))
   }
 }

@@ -10,10 +10,12 @@ with scenarios
 
 fn token_of(designer: Str) -> Text { "the-secret-token-of-{designer}" }
 
-fn with_server(scenario: fn()) {
+fn with_server(scenario: fn()) { with_program(main, scenario) }
+
+fn with_program(program: concurrent fn() -> u8, scenario: fn()) {
   designers = ["ann", "bo", "cy"].map(name => "{name} 0 {token_of(name)}\n").join("")
   scenarios.run(
-    main,
+    program,
     settings: ["--listen", "127.0.0.1:8090", "--designers", "designers", "--data", "data"],
     files: [("designers", designers)],
     scenario,
@@ -567,6 +569,39 @@ test "a connection that keeps its seat while its output is blocked keeps its 60 
 
     reply = write_bytes("A1", "", 1s)
     expect reply.bytes() == "OK 1\n{like_bo}".repeat(4_000) and not reply.is_closed()
+  })
+}
+
+// This has room for bo, and for nine connections of ann's.
+fn small_broker() -> u8 {
+  run_broker(listener.Options { ..talk.options, max_connections: 10 }) catch e { panic("{e}") }
+  0
+}
+
+// The network holds the replies to 1,000 LISTs. With 2,500 the rest fit in the connection's own
+// buffer, so it goes on to the lines after them, and with 4,000 it doesn't get that far.
+test "whatever a connection was doing, it keeps nobody out 5 seconds after a ninth signs in" {
+  lists = "LIST\n".repeat(each(0, 1_000, 2_500, 4_000))
+  lines = each(
+    "",
+    "DRAFT 2027-09-14 ",
+    "SEEN 1\n",  // This waits for the disk.
+    "PAINT\nLIST\n",
+    "WITHDRAW\nLIST\n",  // It has been superseded.
+    "DRAFT 2027-09-14 {"102040,".repeat(5_000)}\n",
+  )
+
+  with_program(small_broker, () => {
+    sign_in("bo")
+    expect send("bo", moon_draft) == "OK\n"
+    for connection in ["A1", "A2"] { expect come_back("ann", connection) == "" }
+    expect send("A2", moon_draft) == "OK\nALIKE 1 {like_bo}"
+
+    set_disk_fault(:slow(20s), optional: true)
+    _ = write_bytes("A1", "{lists}{lines}", 0s)
+    for i in 3..=9 { _ = come_back("ann", "A{i}") }
+    wait(5s - 100ms)  // The sign-in has already waited 100 ms for more lines.
+    sign_in("cy")
   })
 }
 

@@ -6,6 +6,7 @@ import socket
 import subprocess
 import time
 from concurrent.futures import ThreadPoolExecutor
+from contextlib import suppress
 
 PORT = int(os.environ["PORT"])
 BROKER_FILES = 1024
@@ -20,6 +21,7 @@ LISTING = "OK 25000\n" + "".join(
     for theirs in sorted(BOOKS)
 )
 LISTS = 16  # The replies to this many are more than the system holds for one connection.
+OPEN, CLOSED = 1, 7  # These are TCP_ESTABLISHED and TCP_CLOSE.
 
 
 class Designer:
@@ -44,9 +46,9 @@ class Designer:
         for number in range(23001, 25001):
             assert self.lines.readline().startswith(f"ALIKE {number} ")
 
-    def is_open(self):
-        """Asks the system, since a read would unblock the connection. 1 is TCP_ESTABLISHED."""
-        return self.socket.getsockopt(socket.IPPROTO_TCP, socket.TCP_INFO, 1)[0] == 1
+    def state(self):
+        """Asks the system, since a read would unblock the connection."""
+        return self.socket.getsockopt(socket.IPPROTO_TCP, socket.TCP_INFO, 1)[0]
 
 
 def block_and_sign_in(port, count):
@@ -70,8 +72,26 @@ def keeps_nobody_out(port):
 def is_closed_within_5_seconds_of_a_ninth(port):
     first, later = block_and_sign_in(port, 8)
     time.sleep(5)
-    assert not first.is_open()
+    assert first.state() == CLOSED
     later[-1].hears_full_inbox()
+
+
+def cannot_stay_by_reading_or_sending_slowly(port):
+    sender = Designer(port, "ann")
+    sender.hears_full_inbox()
+    reader = Designer(port, "ann")
+    reader.send("LIST\n" * LISTS)
+    time.sleep(1)
+    later = [Designer(port, "ann") for _ in range(8)]
+    deadline = time.monotonic() + 5
+    while time.monotonic() < deadline:
+        with suppress(ConnectionError):
+            reader.socket.recv(16384)
+        with suppress(ConnectionError):
+            sender.send("L")
+        time.sleep(0.1)
+    assert (reader.state(), sender.state()) == (CLOSED, CLOSED)
+    assert all(each.state() == OPEN for each in later)
 
 
 def gets_its_whole_reply_if_it_reads_promptly(port):
@@ -80,7 +100,7 @@ def gets_its_whole_reply_if_it_reads_promptly(port):
     replies = heard.count("OK")
     assert 1 <= replies < LISTS
     assert heard == LISTING * replies + "ERR too_many_connections\n"
-    assert all(each.is_open() for each in later)
+    assert all(each.state() == OPEN for each in later)
 
 
 def keeps_its_time_if_it_is_one_of_eight(port):
@@ -88,7 +108,7 @@ def keeps_its_time_if_it_is_one_of_eight(port):
     time.sleep(30)
     for _ in range(LISTS):
         assert first.lines.read(len(LISTING)) == LISTING
-    assert all(each.is_open() for each in [first, *later])
+    assert all(each.state() == OPEN for each in [first, *later])
 
 
 def limit_files(count):
@@ -122,6 +142,7 @@ checks = [
     [keeps_nobody_out],
     [
         is_closed_within_5_seconds_of_a_ninth,
+        cannot_stay_by_reading_or_sending_slowly,
         gets_its_whole_reply_if_it_reads_promptly,
         keeps_its_time_if_it_is_one_of_eight,
     ],
