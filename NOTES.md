@@ -11,7 +11,7 @@
 5. Nobody gets an `ALIKE` for two books that are by one designer, in one series, or due out far apart.
 6. A draft or a series that was confirmed isn't lost, and nobody else can replace it. A notice is kept until it's seen or 2,000 later ones push it out, and then its reader is told how many they missed.
 7. Once my `DRAFT`, `SERIES`, `RENAME` or `WITHDRAW` is confirmed, nothing from a connection that I signed in on earlier can undo it.
-8. However many connections another designer signs in on and leaves idle, I can still sign in, publish and hear. The limit is that a displaced connection that isn't reading keeps its time to close: 60 seconds if its output is blocked, and 2 if it just hasn't taken all of it. It holds a slot until then, so 704 of them in that time fill a broker that has 1,024 files, and others get `try_later` until they close.
+8. However many connections another designer signs in on and leaves idle, I can still sign in, publish and hear. Their displaced connections, read or unread, can't keep me from signing in for more than 5 seconds after the last is displaced. README.md gives the limits that remain.
 9. A change to one of my books leaves every other book as it was, and sends no notice that isn't about that book.
 10. Until someone sends `BOOK` or `BOOKS`, every reply and notice is as it was before there were books.
 11. A renamed book has the same draft, date, series and lookalikes as before.
@@ -25,7 +25,8 @@
 - A line that isn't UTF-8 is an unknown command, even if the bad bytes are in a name.
 - `WITHDRAW` with no draft, and `SEEN` of a notice that was already seen, are `OK` and change no draft or notice. Plain `LIST` with no books is empty.
 - Each of a designer's connections gets their notices. A `SEEN` on one counts for all.
-- A superseded connection counts toward the 8, and so does one that hung up while its request is still under way. One that's being closed to make room begins no more requests, even those that have already arrived.
+- A superseded connection counts toward the 8, and so does one that hung up while its request is still under way, or that's being closed and still has output to send. One that's being closed to make room begins no more requests, even those that have already arrived.
+- At most 8 of a designer's changes wait for the disk at once. Another waits its turn, and isn't made if its connection is cut off first.
 - A superseded connection's `DRAFT`, `SERIES`, `RENAME` or `WITHDRAW` gets `superseded` even if the broker has no room for the draft, or its disk has failed.
 - A book never goes away by itself, even if its designer leaves the designers file, since a slip in that file mustn't lose anyone's work. It still raises notices, and takes one of the 2,000 places.
 - Any due date is accepted, even a past one.

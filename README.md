@@ -76,7 +76,14 @@ Your connections are ordered by when they signed in. Once a `DRAFT`, a `SERIES`,
 
 The order is that of signing in, and not of connecting or sending. So wait for the reply to `HELLO` before you send a change or open another connection. Otherwise a connection that you've dropped may sign in after its replacement, and count as the newer one.
 
-You may hold 8 signed-in connections. When a ninth signs in, it succeeds, and the one that signed in earliest is sent `ERR too_many_connections` and closed, even if it's partway through a line. It may first finish a request that's under way, and if its output is blocked it may take 60 seconds. Connections that have ended don't count, and nor does a failed `HELLO`. Closing a connection changes no draft, and discards no notice.
+You may hold 8 signed-in connections. When a ninth signs in, it succeeds, and the one that signed in earliest is sent `ERR too_many_connections` and closed, even if it's partway through a line. It may first finish a request that's under way, so one that's reading promptly gets its whole reply and then the error. But it's closed within 5 seconds, whatever it's doing. After 4 it's cut off, and may lose what it hasn't read, or get no reply to a change that's still being saved. Connections that have ended don't count, and nor does a failed `HELLO`. Closing a connection changes no draft, and discards no notice.
+
+A connection that isn't displaced may leave its output blocked for 60 seconds, and counts toward the 8 until that's sent. These limits remain:
+- A displaced connection holds a slot until it's closed. A broker with 1,024 files has 704 slots, so a designer who signs in that often in 4 seconds can fill it. Others then get `try_later`, until at most 5 seconds after the last is displaced.
+- It holds its unread reply too. A designer who keeps signing in and asking for the longest `LIST` can take about 700 MB, or 2 GB with the longest names. That's freed as the connections close.
+- The broker does one thing at a time, so several of the longest `LIST`s at once can make a close late by as long as they take.
+- While the disk is stuck, up to 8 of a designer's displaced connections keep their slots until their changes are saved, though they've been closed.
+- A connection that's refused and closed for another reason, such as `bad_token`, can hold its slot for up to 10 seconds by continuing to send.
 
 ## What counts as alike
 - **Palette** is how much of the cover is near each of 27 reference colors.
@@ -113,7 +120,7 @@ These are proved of each request, once it's been parsed:
 - A connection reads only its own designer's inbox. Each read takes the waiting notices in order, from where the last one ended, and has the right count for `MISSED`. What it read is passed on to be sent before the connection waits again.
 
 These are proved of a designer's connections:
-- At most 8 count as signed in. One that signs in displaces only its own designer's earliest, and only if they had 8. A displaced connection begins no more requests. That it's then closed, that one which ends stops counting, and that this leaves room for other designers, is only tested.
+- At most 8 count as signed in. One that signs in displaces only its own designer's earliest, and only if they had 8. A displaced connection begins no more requests. That it's then closed within 5 seconds, that one which ends stops counting, and that this leaves room for other designers, is only tested.
 
 The proofs stop here:
 - They say what a request does if it succeeds, and when it must be refused. That a good request gets `OK` is only tested, and a full disk can refuse one.
@@ -123,4 +130,4 @@ The proofs stop here:
 - Parsing a request, choosing between `OK` and `ERR`, and writing out replies and notices are only tested. So it's proved that the right notices and lists are worked out, but only tested that every line of them is sent, with the right words.
 - It's only tested that a connection wakes for a new notice, and reads the newest saved state. So are signing in, the timeouts, and that a change is made for the designer whose token was given.
 
-The whole broker is tested against a plain model that compares every pair, through reconnections and power cuts, and with several connections for each designer. test/session.py runs the built broker with 2,000 of the largest grids, test/books.py asks it for the longest `LIST` and renames a book while it's full, test/upgrade.py starts it on data from before there were books and from before renames, and test/connections.py signs in more often than it has files for.
+The whole broker is tested against a plain model that compares every pair, through reconnections and power cuts, and with several connections for each designer. test/session.py runs the built broker with 2,000 of the largest grids, test/books.py asks it for the longest `LIST` and renames a book while it's full, test/upgrade.py starts it on data from before there were books and from before renames, test/connections.py signs in more often than it has files for, and test/displaced.py does so with long replies left unread.

@@ -34,6 +34,7 @@ fn run_listener(address: net.Address, tokens: config.Tokens, limits: listener.Op
     port => Console.line("listening on {address.line_with_port(port)}"),
     connection => talk.handle_connection(edit connection, tokens),
     talk.send_goodbye,
+    background: roster.cut_off_displaced,
   )
   if not has_listened { tasks.quit(1) }
 }

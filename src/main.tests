@@ -572,9 +572,8 @@ test "a connection that keeps its seat while its output is blocked keeps its 60 
   })
 }
 
-// This has room for bo, and for nine connections of ann's.
-fn small_broker() -> u8 {
-  run_broker(listener.Options { ..talk.options, max_connections: 10 }) catch e { panic("{e}") }
+fn small_broker(slots: Int) -> u8 {
+  run_broker(listener.Options { ..talk.options, max_connections: slots }) catch e { panic("{e}") }
   0
 }
 
@@ -585,24 +584,55 @@ test "whatever a connection was doing, it keeps nobody out 5 seconds after a nin
   lines = each(
     "",
     "DRAFT 2027-09-14 ",
-    "SEEN 1\n",  // This waits for the disk.
     "PAINT\nLIST\n",
     "WITHDRAW\nLIST\n",  // It has been superseded.
     "DRAFT 2027-09-14 {"102040,".repeat(5_000)}\n",
   )
 
-  with_program(small_broker, () => {
-    sign_in("bo")
-    expect send("bo", moon_draft) == "OK\n"
-    for connection in ["A1", "A2"] { expect come_back("ann", connection) == "" }
-    expect send("A2", moon_draft) == "OK\nALIKE 1 {like_bo}"
+  // There's just room for bo, and for nine connections of ann's.
+  with_program(
+    () => small_broker(10),
+    () => {
+      sign_in("bo")
+      expect send("bo", moon_draft) == "OK\n"
+      for connection in ["A1", "A2"] { expect come_back("ann", connection) == "" }
+      expect send("A2", moon_draft) == "OK\nALIKE 1 {like_bo}"
 
-    set_disk_fault(:slow(20s), optional: true)
-    _ = write_bytes("A1", "{lists}{lines}", 0s)
-    for i in 3..=9 { _ = come_back("ann", "A{i}") }
-    wait(5s - 100ms)  // The sign-in has already waited 100 ms for more lines.
-    sign_in("cy")
-  })
+      _ = write_bytes("A1", "{lists}{lines}", 0s)
+      for i in 3..=9 { _ = come_back("ann", "A{i}") }
+      wait(5s - 100ms)  // The sign-in has already waited 100 ms for more lines.
+      sign_in("cy")
+    },
+  )
+}
+
+test "connections that are displaced while the disk is stuck are closed, and only 8 keep a slot" {
+  with_program(
+    () => small_broker(24),
+    () => {
+      set_disk_fault(:slow(20s))
+      for i in 1..=24 {
+        expect come_back("ann", "A{i}") == ""
+        _ = write_bytes("A{i}", "BOOK b{i} {moon_draft}\n", 0s)
+      }
+
+      wait(5s - 200ms)  // The last two steps have each waited 100 ms.
+      for i in 1..=16 {
+        reply = write_bytes("A{i}", "", 0s)
+        expect reply.is_closed() and reply.bytes() == ""
+      }
+
+      for i in 1..=8 { expect come_back("cy", "C{i}") == "" }
+      expect send("C8", "LIST") == "OK 0\n"
+
+      // The first eight changes were already on their way to the disk.
+      set_disk_fault(:ok)
+      wait(60s)
+      for i in 17..=24 { expect receive("A{i}") == "OK\n" }
+      saved = List.filled_by(16, i => "b{if i < 8 { i + 1 } else { i + 9 }} 2027-09-14 - 0")
+      expect send("A24", "BOOKS") == counted(saved.sorted())
+    },
+  )
 }
 
 test "when many connections sign in at once, each is answered and just eight stay open" {

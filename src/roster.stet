@@ -1,20 +1,30 @@
 // Each designer's connections, numbered in the order that they signed in. This is kept outside the
 // store, so that a designer can sign in while the disk is full or slow.
+import net
 import tasks
 
 must only panic explicitly  // A panic in one of these methods would end the broker.
 
-const max_seats = 8
+pub const max_seats = 8
 
-pub shared port Roster = Connections { join, leave, is_seated, wake_by }
+// A displaced connection has to be closed within 5 seconds. The rest is left for a busy core.
+const time_to_finish = 4s
+
+const displacement = tasks.Notify.new()
+
+pub shared port Roster = Connections { join, leave, is_seated, wake_by, take_displaced }
 
 pub type Connections {
   last_number: Int = 0,
   seats: Map<Text, List<Int>> = Map(),   // by designer, earliest first
   keys: Map<Int, tasks.Notify> = Map(),  // what each connection last waited on
+  sockets: Map<Int, net.ConnId> = Map(),
+  displaced: Deque<Displaced> = Deque(),  // earliest first
 }
   // Nobody holds more than eight seats.
   claim every _, numbers in @seats { numbers.size <= 8 }
+
+pub data Displaced { socket: net.ConnId, since: MonotonicTime }
 
 // A connection's place in the roster, which it gives up however it ends.
 pub unique type Seat { pub readonly designer: Text, pub readonly number: Int }
@@ -24,7 +34,7 @@ pub fn new() -> Connections { Connections {} }
 
 // Seats a connection that has just signed in. If that's one too many, the designer's earliest loses
 // its seat, and is woken so that it can close.
-fn Connections.join(edit self, designer: Str) -> Seat {
+fn Connections.join(edit self, designer: Str, socket: net.ConnId, now: MonotonicTime) -> Seat {
   claim result.designer == designer
   claim result.number > old @last_number and @last_number == result.number
   claim @seats_of(designer) == ((old self).seats_of(designer) + [result.number]).last_items(8)
@@ -33,11 +43,16 @@ fn Connections.join(edit self, designer: Str) -> Seat {
   }
 
   @last_number += 1
+  @sockets[@last_number] = socket
   edit numbers = @seats.get_or_insert(designer, [])
   numbers.push(@last_number)
   if numbers.size > max_seats {
     earliest = numbers.remove(0)
     if @keys.get(earliest) is some(key) { key.wake_all() }
+    if @sockets.get(earliest) is some(its_socket) {
+      @displaced.push_back(Displaced { socket: its_socket, since: now })
+      displacement.wake_all()
+    }
   }
 
   Seat { designer, number: @last_number }
@@ -51,6 +66,7 @@ fn Connections.leave(edit self, designer: Str, number: Int) {
   }
 
   @keys.swap_remove(number)
+  @sockets.swap_remove(number)
   if edit @seats.get(designer) is some(numbers) { numbers.retain(each => each != number) }
 }
 
@@ -65,6 +81,24 @@ fn Connections.wake_by(edit self, number: Int, key: tasks.Notify) {
   claim @last_number == old @last_number and identical(@seats, old @seats)
 
   @keys[number] = key
+}
+
+fn Connections.take_displaced(edit self) -> Displaced? {
+  claim @last_number == old @last_number and identical(@seats, old @seats)
+
+  @displaced.pop_front()
+}
+
+// Cuts off each displaced connection that hasn't closed by itself in time. This is done from
+// outside its task, so that it doesn't matter what that's waiting for: a write, a save, or the
+// listener's last reads.
+pub fn cut_off_displaced() {
+  while displacement.wait_for_item(() => Roster.take_displaced()) is :ok(displaced) {
+    time_left = displaced.since + time_to_finish - Clock.monotonic()
+    if time_left > 0s and tasks.sleep(time_left) is not :woke { return }
+    Net.cancel_holder(displaced.socket)
+    Net.close(displaced.socket)
+  }
 }
 
 spec fn Connections.seats_of(self, designer: Str) -> [Int] {

@@ -7,6 +7,7 @@ import server/config
 import server/listener
 import server/rules
 import server/saved_state
+import server/slots
 import ./inboxes { Inboxes, NoSuchNotice }
 import ./protocol { BadRequest, Request }
 import ./roster { Roster, Seat }
@@ -40,7 +41,9 @@ pub fn handle_connection(edit connection: listener.Connection, tokens: config.To
     last Roster.is_seated(owner, checked) returned true
       and owner == asker.user
       and checked == number
-      and any Roster.join(joined) returned given { joined == owner and given.number == number }
+      and any Roster.join(joined, _, _) returned given {
+        joined == owner and given.number == number
+      }
   }
 
   // Each backlog begins where the last one ended.
@@ -65,7 +68,7 @@ pub fn handle_connection(edit connection: listener.Connection, tokens: config.To
   designer = caller.user
 
   // This comes before the reply, so a client that waits for it knows its connections' order.
-  seat = Roster.join(designer)
+  seat = Roster.join(designer, connection.socket, Clock.monotonic())
   connection.send("OK {designer}\n")
   connection.idle_timeout = forever  // A designer may only listen. TCP keepalive drops a dead one.
   var sent = 0
@@ -74,29 +77,41 @@ pub fn handle_connection(edit connection: listener.Connection, tokens: config.To
     connection.send(protocol.notice_lines(backlog))
     sent = backlog.latest
 
-    arrived = read_request(edit connection, seat, sent)
+    arrived = read_request(edit connection, seat, sent) catch reason {
+      // These can come without a wait, so replies may still be held back. See `send_last`.
+      if reason is :too_long | :closed { connection.flush() }
+      fail reason
+    }
+
     if not Roster.is_seated(designer, seat.number) {
-      return connection.send("ERR too_many_connections\n")
+      return send_last(edit connection, "ERR too_many_connections\n")
     }
 
     line = arrived else continue
     reply = respond(caller, seat.number, protocol.parse(line)) catch e {
       match e {
         // The client may be speaking another protocol, so its later lines mustn't run as commands.
-        BadRequest(:unknown_command) => return connection.send("ERR unknown_command\n")
+        BadRequest(:unknown_command) => return send_last(edit connection, "ERR unknown_command\n")
         BadRequest(reason) => "ERR {reason.name}\n"
-        Refusal(:superseded) => return connection.send("ERR superseded\n")
+        Refusal(:superseded) => return send_last(edit connection, "ERR superseded\n")
         Refusal(reason) => "ERR {reason.name}\n"
         NoSuchNotice(_) => "ERR no_such_notice\n"
         error.Error(failure) => {
           Log.line("can't save a change: {failure}")
-          return connection.send("ERR down\n")
+          return send_last(edit connection, "ERR down\n")
         }
       }
     }
 
     connection.send(reply)
   }
+}
+
+// The listener would flush too, but only once the seat was given up. A connection could then wait
+// on its output for 60 seconds, without counting toward the eight or ever being displaced.
+fn send_last(edit connection: listener.Connection, line: Str) {
+  connection.send(line)
+  connection.flush()
 }
 
 // Returns the designer if the first line has their token, and otherwise refuses it.
@@ -136,7 +151,6 @@ fn read_request(edit connection: listener.Connection, seat: Seat, sent: Int) -> 
   )
 }
 
-// Each change is made for the caller, so that the store's rules know whose rows it may touch.
 fn respond(caller: VerifiedUser, connection_number: Int, request: Request) -> Text {
   // It only makes the change that was asked for.
   claim before State.publish(_, _, from, name, draft, series) {
@@ -189,28 +203,34 @@ fn respond(caller: VerifiedUser, connection_number: Int, request: Request) -> Te
     database.state().refuse_superseded(caller.user, connection_number)
   }
 
-  by = rules.verified_user(caller)
   match request {
-    :publish(name, series, draft) => database.change(
-      by,
-      (state, tx) => state.publish(tx.user_id, connection_number, name, draft, series),
-    )
-    :set_series(name, series) => database.change(
-      by,
-      (state, tx) => state.set_series(tx.user_id, connection_number, name, series),
-    )
-    :rename(name, new_name) => database.change(
-      by,
-      (state, tx) => state.rename(tx.user_id, connection_number, name, new_name),
-    )
+    :publish(name, series, draft) =>
+      save(caller, (state, tx) => state.publish(tx.user_id, connection_number, name, draft, series))
+    :set_series(name, series) =>
+      save(caller, (state, tx) => state.set_series(tx.user_id, connection_number, name, series))
+    :rename(name, new_name) =>
+      save(caller, (state, tx) => state.rename(tx.user_id, connection_number, name, new_name))
     :withdraw(name) =>
-      database.change(by, (state, tx) => state.withdraw(tx.user_id, connection_number, name))
-    :seen(number) => database.change(by, (state, tx) => state.inboxes.mark_seen(tx.user_id, number))
+      save(caller, (state, tx) => state.withdraw(tx.user_id, connection_number, name))
+    :seen(number) => save(caller, (state, tx) => state.inboxes.mark_seen(tx.user_id, number))
     :list(only) => return protocol.listing(database.state().likenesses(caller.user, only))
     :books => return protocol.book_lines(database.state().summaries(caller.user))
   }
 
   "OK\n"
+}
+
+// Each change is made for the caller, so that the store's rules know whose rows it may touch.
+//
+// A task that's waiting for the disk can't be canceled, and keeps its place in the listener even
+// once its connection is cut off. So a designer has no more of those than they have seats.
+inline fn save<E: Copy + Owned>(caller: VerifiedUser, change: saved_state.Edit<State, (), E>) {
+  slots.run_when_free(
+    caller.user,
+    () => roster.max_seats,
+    forever,
+    () => database.change(rules.verified_user(caller), change),
+  ) else fail error.new(503, "its connection was cut off")
 }
 
 // The listener calls this whenever a connection ends, unless handle_connection returned normally.

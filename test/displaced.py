@@ -136,15 +136,15 @@ def run(server, port, checks):
 with open("designers", "w") as file:
     file.writelines(f"{name} 0 the-secret-token-of-{name}\n" for name in ["ann", "cy", *OTHERS])
 
-# Each of these takes over 30 seconds, so they run side by side on two brokers.
-ports = [PORT, PORT + 1]
+# These mostly wait, so they run side by side on three brokers.
+ports = [PORT, PORT + 1, PORT + 2]
 checks = [
     [keeps_nobody_out],
+    [keeps_its_time_if_it_is_one_of_eight],
     [
         is_closed_within_5_seconds_of_a_ninth,
         cannot_stay_by_reading_or_sending_slowly,
         gets_its_whole_reply_if_it_reads_promptly,
-        keeps_its_time_if_it_is_one_of_eight,
     ],
 ]
 limit_files(SIGN_INS + 100)
