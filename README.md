@@ -91,6 +91,12 @@ A connection that isn't displaced may leave its output blocked for 60 seconds, a
 
 Two palettes differ by a whole number from 0 to 10,000, and so do two layouts. The distance is the sum. Two books are alike if their distance is at most 5,000 and they're due within 90 days of each other, unless they're by one designer or in one series. A quality matches if it differs by at most 2,500. The search uses a vantage-point tree over both looks and dates.
 
+Colors are taken as sent, so two covers that you'd call the same may raise no warning:
+- **Two blacks are two colors.** Nine rows of `000000` with the third `ffffff` aren't like the same white bar on `231f20`, which is printer's black. A grid can't say whether charcoal was meant as black.
+- **Shrinking blends fine detail into new colors.** `000000,ffffff,000000,ffffff ffffff,ffffff,ffffff,ffffff` isn't like itself at half the width, `808080,808080 ffffff,ffffff`.
+
+So **agree on one black and one grid size** with the other designers, and use them in every draft.
+
 Changing those three limits in the code sends no notices, even where it joins or parts two covers. So a designer may later get an `APART` with no `ALIKE` before it. Have everyone check `LIST` after such a change.
 
 ## What's proved, and what isn't

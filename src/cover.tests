@@ -34,6 +34,13 @@ test "one quality isn't enough if the other is far off" {
   expect verdict(moon, "c02000,ffff00 c02000,c02000 c02000,c02000") is none
 }
 
+test "fine detail isn't like the color that it blends into on a smaller grid" {
+  expect verdict(
+    "000000,ffffff,000000,ffffff ffffff,ffffff,ffffff,ffffff",
+    "808080,808080 ffffff,ffffff",
+  ) is none
+}
+
 test "lookalikes are due within 90 days of each other" {
   days = each(-700_000, -91, -90, 0, 90, 91, 2_000_000)
   ann = cover_of("ann", moon)

@@ -231,6 +231,24 @@ test "each of a designer's connections hears, even one that's partway through a 
   })
 }
 
+fn white_bar_on(black: Str) -> Text {
+  List.filled_by(9, row => if row == 2 { "ffffff" } else { black }).join(" ")
+}
+
+test "colors are taken as sent, so one design in two blacks raises no warning" {
+  with_everyone(() => {
+    change("ann", "DRAFT 2027-09-14 {white_bar_on("000000")}")
+    change("bo", "DRAFT 2027-09-14 {white_bar_on("231f20")}")
+    expect send("ann", "LIST") == "OK 0\n"
+    change(
+      "bo",
+      "DRAFT 2027-09-14 {white_bar_on("000000")}",
+      ann: "ALIKE 1 bo 2027-09-14 palette,layout 0",
+      bo: "ALIKE 1 ann 2027-09-14 palette,layout 0",
+    )
+  })
+}
+
 // With `only: []` there are no faults, and just the order of the server's tasks changes.
 test "designers who publish at once each hear of the others once" {
   with_server(() => {
