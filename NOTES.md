@@ -9,7 +9,7 @@
 3. A revision that leaves a resemblance standing doesn't announce it again.
 4. When two books start to be alike, both designers hear which qualities match, and both hear when they no longer are.
 5. Nobody gets an `ALIKE` for two books that are by one designer, in one series, or due out far apart.
-6. A draft or a series that was confirmed isn't lost, and nobody else can replace it. A notice is kept until it's seen or 2,000 later ones push it out, and then its reader is told how many they missed.
+6. A draft or a series that was confirmed isn't lost, and nobody else can replace it. A notice is kept until it's seen or 2,000 later ones push it out, and then its reader is told how many they missed. This needs the broker to be stopped cleanly before its folder is moved, copied or replaced by hand.
 7. Once my `DRAFT`, `SERIES`, `RENAME` or `WITHDRAW` is confirmed, nothing from a connection that I signed in on earlier can undo it.
 8. However many connections another designer signs in on and leaves idle, I can still sign in, publish and hear. Their displaced connections, read or unread, can't keep me from signing in for more than 5 seconds after the last is displaced. README.md gives the limits that remain.
 9. A change to one of my books leaves every other book as it was, and sends no notice that isn't about that book.

@@ -26,6 +26,12 @@ There's no TLS, so keep it on a network that you trust. Connect with something l
     ann> SEEN 2
     ann  OK
 
+### The data folder
+**Stop the broker cleanly before you move, copy or replace its folder by hand.** That means sending it SIGTERM or SIGINT (Ctrl-C), and waiting for it to exit with 0. If it was killed or lost power, start it and stop it cleanly first. Otherwise confirmed changes and their notices can be lost, with no error:
+- If the folder is moved or replaced while the broker runs, a change can get `OK` and be saved only in the folder that was moved away.
+- A copy that's made while it runs can lack changes, or be damaged.
+- After a kill, data that's been cut short, as by an unfinished copy, opens without the changes that were cut off. That can be most of the books. After a clean stop, the broker refuses such data.
+
 Data from before there were books is upgraded as the broker starts, with no notices. Each draft becomes its designer's book `-`, in no series. That start rewrites the data, and takes about twice the usual memory. An older build can't open the data afterward, so copy the folder first if you may want to go back.
 
 Data from before there were renames opens as it is. A build from before then can't open it once a `RENAMED` notice has been saved.
@@ -136,4 +142,4 @@ The proofs stop here:
 - Parsing a request, choosing between `OK` and `ERR`, and writing out replies and notices are only tested. So it's proved that the right notices and lists are worked out, but only tested that every line of them is sent, with the right words.
 - It's only tested that a connection wakes for a new notice, and reads the newest saved state. So are signing in, the timeouts, and that a change is made for the designer whose token was given.
 
-The whole broker is tested against a plain model that compares every pair, through reconnections and power cuts, and with several connections for each designer. test/session.py runs the built broker with 2,000 of the largest grids, test/books.py asks it for the longest `LIST` and renames a book while it's full, test/upgrade.py starts it on data from before there were books and from before renames, test/connections.py signs in more often than it has files for, and test/displaced.py does so with long replies left unread.
+The whole broker is tested against a plain model that compares every pair, through reconnections and power cuts, and with several connections for each designer. test/session.py runs the built broker with 2,000 of the largest grids, test/books.py asks it for the longest `LIST` and renames a book while it's full, test/upgrade.py starts it on data from before there were books and from before renames, test/connections.py signs in more often than it has files for, test/displaced.py does so with long replies left unread, and test/moving.py starts it on a copy of its folder.
