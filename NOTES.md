@@ -33,6 +33,7 @@
 - The designers file is read at startup, and its middle column is ignored.
 - Commands are in capitals, and a blank line is an unknown command.
 - A connection has 60 seconds to begin its `HELLO`, and 30 to finish a line. After signing in it may be silent forever, but it's closed if it leaves its output blocked for 60 seconds.
-- While the disk is full, the broker still starts, lists and sends saved notices, but a change gets `ERR down`. While memory is short, so does a `DRAFT`, a `SERIES`, a `RENAME` or a `WITHDRAW` that adds data, and `SEEN` frees some.
+- While the disk is full, the broker still lists and sends saved notices, but a change gets `ERR down`. It still starts too, unless it has to upgrade its data, which needs free room.
+- A change that finds memory short gets `ERR down` or no reply. That can be a `WITHDRAW` too, since its notices take memory.
 - Renaming a book to the name that it has writes nothing, so it's `OK` even on a full disk.
 - The longest `LIST` has 97,500 lines, and is built whole. That holds up other requests for a tenth of a second, or half a second with the longest names. If memory is too short for it, its connection is closed with no reply.

@@ -32,9 +32,23 @@ There's no TLS, so keep it on a network that you trust. Connect with something l
 - A copy that's made while it runs can lack changes, or be damaged.
 - After a kill, data that's been cut short, as by an unfinished copy, opens without the changes that were cut off. That can be most of the books. After a clean stop, the broker refuses such data.
 
-Data from before there were books is upgraded as the broker starts, with no notices. Each draft becomes its designer's book `-`, in no series. That start rewrites the data, and takes about twice the usual memory. An older build can't open the data afterward, so copy the folder first if you may want to go back.
+Data from before there were books is upgraded as the broker starts, with no notices. Each draft becomes its designer's book `-`, in no series. That start rewrites the data, so it takes about twice the usual memory, and needs free room on the disk for a second copy. Without that room the broker refuses to start, and loses nothing. An older build can't open the data afterward, so copy the folder first if you may want to go back.
 
 Data from before there were renames opens as it is. A build from before then can't open it once a `RENAMED` notice has been saved.
+
+### Memory and disk
+To limit the broker's memory, set `STET_MEMORY`, as in `STET_MEMORY=1G tmp/main …`. Otherwise the limit is the container's, or the whole machine's. Memory is short from three quarters of the limit, so set it to twice what you expect to need. A change that finds memory short gets `ERR down` or no reply, and every confirmed change is kept. Most of the memory goes on unseen notices, which `SEEN` frees.
+
+This is roughly the most that a full broker was seen to need, with 2,000 of the largest grids, all alike, and no notice marked `SEEN`:
+
+| Designers | Names | Memory | Disk |
+|-|-|-|-|
+| 40 | 12 characters | 50 MB | 300 MB |
+| 40 | the longest (255 for a designer, and 40 for a book) | 100 MB | 6.5 GB |
+| 2,000 | 12 characters | 450 MB | 1.5 GB |
+| 2,000 | the longest | 2.2 GB | 14 GB |
+
+Those peaks on disk come from publishing without a pause, and the broker later frees what it no longer needs. Add memory for long replies that haven't been read, at about 10 MB for each of the longest `LIST`s, or 40 MB with the longest names.
 
 ## The protocol
 | Request | Reply | Meaning |
@@ -142,4 +156,4 @@ The proofs stop here:
 - Parsing a request, choosing between `OK` and `ERR`, and writing out replies and notices are only tested. So it's proved that the right notices and lists are worked out, but only tested that every line of them is sent, with the right words.
 - It's only tested that a connection wakes for a new notice, and reads the newest saved state. So are signing in, the timeouts, and that a change is made for the designer whose token was given.
 
-The whole broker is tested against a plain model that compares every pair, through reconnections and power cuts, and with several connections for each designer. test/session.py runs the built broker with 2,000 of the largest grids, test/books.py asks it for the longest `LIST` and renames a book while it's full, test/upgrade.py starts it on data from before there were books and from before renames, test/connections.py signs in more often than it has files for, test/displaced.py does so with long replies left unread, and test/moving.py starts it on a copy of its folder.
+The whole broker is tested against a plain model that compares every pair, through reconnections and power cuts, and with several connections for each designer. test/session.py runs the built broker with 2,000 of the largest grids, test/books.py asks it for the longest `LIST` and renames a book while it's full, test/upgrade.py starts it on data from before there were books and from before renames, test/connections.py signs in more often than it has files for, test/displaced.py does so with long replies left unread, test/moving.py starts it on a copy of its folder, and test/memory.py publishes until its memory is short.

@@ -2,6 +2,7 @@
 """Starts the built broker on data that was saved before there were books, or before renames."""
 import base64
 import os
+import resource
 import socket
 import subprocess
 import zlib
@@ -88,17 +89,27 @@ def write_data(journal):
         file.write(zlib.decompress(base64.b64decode(journal)))
 
 
-def start():
+def leave_no_room():
+    """A limit on file size stands in for a full disk."""
+    resource.setrlimit(resource.RLIMIT_FSIZE, (0, 0))
+
+
+def start(prepare=None):
     flags = ["--listen", f"127.0.0.1:{PORT}", "--designers", "designers", "--data", "data"]
-    return subprocess.Popen([os.environ["PROGRAM"], *flags], stdout=subprocess.PIPE)
+    return subprocess.Popen(
+        [os.environ["PROGRAM"], *flags], stdout=subprocess.PIPE, preexec_fn=prepare
+    )
 
 
 with open("designers", "w") as file:
     file.writelines(f"{name} 0 the-secret-token-of-{name}\n" for name in ["ann", "bo", "cy", "di"])
 
 write_data(JOURNAL)
-server = start()
+server = start(leave_no_room)
 try:
+    # An upgrade needs free room. Without it the broker doesn't start, and loses nothing.
+    assert server.wait(30) == 1
+    server = start()
     assert server.stdout.readline().startswith(b"listening")
     ann, bo = Designer("ann"), Designer("bo")
     ann.hears("ALIKE 1 bo 2027-09-14 palette,layout 0")
