@@ -1,7 +1,7 @@
 # Notes
 
 ## Open questions
-- **What should a rename do if you already have another book with the new name?** The ticket says that the new name may be any that a book can have, and gives no refusal for this. But replacing the other book would lose its draft, against rules 6 and 9. So today it gets `ERR name_taken`, which is a new word. That comes after `no_such_book`, changes nothing and leaves the connection open. To reuse the name, withdraw or rename the other book first.
+None.
 
 ## Rules that must always hold
 1. The search finds exactly the covers that comparing every pair would find.
@@ -35,5 +35,6 @@
 - A connection has 60 seconds to begin its `HELLO`, and 30 to finish a line. After signing in it may be silent forever, but it's closed if it leaves its output blocked for 60 seconds.
 - While the disk is full, the broker still lists and sends saved notices, but a change gets `ERR down`. It still starts too, unless it has to upgrade its data, which needs free room.
 - A change that finds memory short gets `ERR down` or no reply. That can be a `WITHDRAW` too, since its notices take memory.
+- `name_taken` comes after `no_such_book`. To reuse a name, withdraw or rename the other book first.
 - Renaming a book to the name that it has writes nothing, so it's `OK` even on a full disk.
 - The longest `LIST` has 97,500 lines, and is built whole. That holds up other requests for a tenth of a second, or half a second with the longest names. If memory is too short for it, its connection is closed with no reply.
