@@ -1,7 +1,7 @@
 # Notes
 
 ## Open questions
-None.
+- **Is it enough for rule 8 that a stuck disk ties up only 8 slots for each designer?** The storage library can't cancel a change that's waiting for the disk. So its connection is closed in time, but keeps its slot until the disk answers. That can keep someone out for over 5 seconds only if the broker is otherwise nearly full. Ruling it out means saving outside the connections' tasks.
 
 ## Rules that must always hold
 1. The search finds exactly the covers that comparing every pair would find.
