@@ -37,7 +37,7 @@ Data from before there were books is upgraded as the broker starts, with no noti
 Data from before there were renames opens as it is. A build from before then can't open it once a `RENAMED` notice has been saved.
 
 ### Memory and disk
-To limit the broker's memory, set `STET_MEMORY`, as in `STET_MEMORY=1G tmp/main …`. Otherwise the limit is the container's, or the whole machine's. Memory is short from three quarters of the limit, so set it to twice what you expect to need. A change that finds memory short gets `ERR down` or no reply, and every confirmed change is kept. Most of the memory goes on unseen notices, which `SEEN` frees.
+To limit the broker's memory, set `STET_MEMORY`, as in `STET_MEMORY=1G tmp/main …`. Otherwise the limit is the container's, or the whole machine's. Memory is short from three quarters of the limit, so set it to twice what you expect to need. A change that finds memory short gets `ERR down` or no reply, and every confirmed change is kept. That can be a `WITHDRAW` too, since its notices take memory. Most of the memory goes on unseen notices, which `SEEN` frees.
 
 This is roughly the most that a full broker was seen to need, with 2,000 of the largest grids, all alike, and no notice marked `SEEN`:
 
@@ -146,7 +146,7 @@ These are proved of each request, once it's been parsed:
 - A connection reads only its own designer's inbox. Each read takes the waiting notices in order, from where the last one ended, and has the right count for `MISSED`. What it read is passed on to be sent before the connection waits again.
 
 These are proved of a designer's connections:
-- At most 8 count as signed in. One that signs in displaces only its own designer's earliest, and only if they had 8. A displaced connection begins no more requests. That it's then closed within 5 seconds, that one which ends stops counting, and that this leaves room for other designers, is only tested.
+- At most 8 count as signed in. One that signs in displaces only its own designer's earliest, and only if they had 8. A displaced connection begins no more requests, even those that have already arrived. That it's then closed within 5 seconds, that one which ends stops counting, and that this leaves room for other designers, is only tested.
 
 The proofs stop here:
 - They say what a request does if it succeeds, and when it must be refused. That a good request gets `OK` is only tested, and a full disk can refuse one.
