@@ -1,4 +1,4 @@
-import ./samples { grid_of, Sketch }
+import ./samples { dusk, grid_of, moon, Sketch }
 
 const september = time.Date { year: 2027, month: 9, day: 14 }
 
@@ -12,10 +12,8 @@ fn verdict(first: Str, second: Str) -> List<Quality>? {
   if resembles(a, b) { likeness(a, b).qualities } else { none }
 }
 
-const moon = "102040,f0e0c0 102040,102040 102040,102040"
-
 test "a retouched copy matches in both qualities" {
-  expect verdict(moon, "142444,f8e8c0 102040,102040 0c1c3c,102040") == [:palette, :layout]
+  expect verdict(moon, dusk) == [:palette, :layout]
 }
 
 test "a copy with half of its light moved matches only in palette" {

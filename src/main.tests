@@ -5,62 +5,21 @@ import server/scenarios {
   checkpoint, close, kill, power_loss, send_sigterm, set_disk_fault, start, wait, write_bytes,
   write_bytes_until,
 }
+import ./samples { dusk, moon, sea, sun }
+import ./scenes/helpers {
+  after_ok, change, come_back, counted, dusk_draft, expect_closed, Inbox, like_ann, like_bo,
+  moon_draft, receive, sea_draft, send, sign_in, sun_draft, token_of, with_ann_and_bo, with_ann_on,
+  with_everyone, with_program, with_server,
+}
 
 with scenarios
 
-fn token_of(designer: Str) -> Text { "the-secret-token-of-{designer}" }
-
-fn with_server(scenario: fn()) { with_program(main, scenario) }
-
-fn with_program(program: concurrent fn() -> u8, scenario: fn()) {
-  designers = ["ann", "bo", "cy"].map(name => "{name} 0 {token_of(name)}\n").join("")
-  scenarios.run(
-    program,
-    settings: ["--listen", "127.0.0.1:8090", "--designers", "designers", "--data", "data"],
-    files: [("designers", designers)],
-    scenario,
-  )
-}
-
-// Sends a line on the named connection, which stays open, and returns what arrives.
-fn send(connection: Str, line: Str) -> Text {
-  write_bytes(connection, "{line}\n", 10s).bytes().utf8_lossy()
-}
-
-fn receive(connection: Str) -> Text { write_bytes(connection, "", 1s).bytes().utf8_lossy() }
-
-// Signs in on a new connection, and returns the notices that were waiting.
-fn come_back(designer: Str, connection: Str) -> Text {
-  reply = send(connection, "HELLO {token_of(designer)}")
-  reply.strip_prefix("OK {designer}\n") else panic("the sign-in failed: {reply}")
-}
-
-// Signs in on a connection that has the designer's name.
-fn sign_in(designer: Str) {
-  expect send(designer, "HELLO {token_of(designer)}") == "OK {designer}\n"
-}
-
-// Expects the server to answer with one error, and to close the connection.
-fn expect_closed(connection: Str, text: Str, reason: Str) {
-  reply = write_bytes(connection, text, 10s)
-  expect reply.bytes().utf8_lossy() == "ERR {reason}\n"
-  expect reply.is_closed()
-}
-
-const moon = "102040,f0e0c0 102040,102040 102040,102040"
-const retouched_moon = "142444,f8e8c0 102040,102040 0c1c3c,102040"
-const sunrise = "c02000,c02000 c02000,c02000 ffd040,ffd040"
-
-fn publish(designer: Str, artwork: Str, due: Str = "2027-09-14") -> Text {
-  send(designer, "DRAFT {due} {artwork}")
-}
-
 test "only a designer with a token may publish" {
   with_server(() => {
-    expect_closed("first", "DRAFT 2027-09-14 {moon}\n", "hello_first")
-    expect_closed("second", "HELLO ann\nDRAFT 2027-09-14 {moon}\n", "bad_token")
+    expect_closed("first", "{moon_draft}\n", "hello_first")
+    expect_closed("second", "HELLO ann\n{moon_draft}\n", "bad_token")
     sign_in("ann")
-    expect send("ann", "DRAFT 2027-09-14 {moon}") == "OK\n"
+    expect send("ann", moon_draft) == "OK\n"
   })
 }
 
@@ -71,7 +30,7 @@ test "a bad draft is refused, and a line that isn't a command closes the connect
     expect send("ann", "DRAFT 2027-02-29 {moon}") == "ERR bad_date\n"
     expect send("ann", "DRAFT 2027-09-14") == "ERR bad_grid\n"
     expect send("ann", "DRAFT 2027-09-14 {moon} 102040") == "ERR bad_grid\n"
-    expect_closed("ann", "PAINT\nDRAFT 2027-09-14 {moon}\n", "unknown_command")
+    expect_closed("ann", "PAINT\n{moon_draft}\n", "unknown_command")
 
     sign_in("bo")
     expect_closed("bo", "DRAFT 2027-09-14 {"102040,".repeat(5000)}\n", "too_long")
@@ -82,11 +41,11 @@ test "a draft that can't be saved isn't confirmed, and resembles nothing" {
   with_server(() => {
     sign_in("ann")
     set_disk_fault(:full)
-    expect_closed("ann", "DRAFT 2027-09-14 {moon}\n", "down")
+    expect_closed("ann", "{moon_draft}\n", "down")
 
     set_disk_fault(:ok)
     sign_in("bo")
-    expect publish("bo", moon) == "OK\n"
+    expect send("bo", moon_draft) == "OK\n"
     expect send("bo", "LIST") == "OK 0\n"
   })
 }
@@ -102,17 +61,16 @@ test "a shutdown doesn't wait for an idle designer" {
 }
 
 test "LIST gives the lookalikes of the latest draft, closest first" {
-  with_server(() => {
-    for designer in ["ann", "bo", "cy"] { sign_in(designer) }
-    _ = publish("bo", retouched_moon, due: "2027-10-05")
-    _ = publish("cy", moon)
+  with_everyone(() => {
+    _ = send("bo", "DRAFT 2027-10-05 {dusk}")
+    _ = send("cy", moon_draft)
     expect send("ann", "LIST") == "OK 0\n"
 
-    _ = publish("ann", moon)
+    _ = send("ann", moon_draft)
     expect send("ann", "LIST")
       == "OK 2\ncy 2027-09-14 palette,layout 0\nbo 2027-10-05 palette,layout 311\n"
 
-    _ = publish("cy", sunrise)
+    _ = send("cy", sun_draft)
     _ = send("bo", "WITHDRAW")
     expect receive("ann") == "APART 3 cy looks\nAPART 4 bo withdrawn\n"
     expect send("ann", "LIST") == "OK 0\n"
@@ -123,7 +81,7 @@ test "confirmed drafts survive a power failure, even if the disk is then full" {
   with_server(() => {
     for designer in ["ann", "bo"] {
       sign_in(designer)
-      _ = publish(designer, moon)
+      _ = send(designer, moon_draft)
     }
 
     power_loss()
@@ -135,32 +93,30 @@ test "confirmed drafts survive a power failure, even if the disk is then full" {
 }
 
 test "both designers hear when their covers meet, only once, and again when they part" {
-  with_server(() => {
-    for designer in ["ann", "bo", "cy"] { sign_in(designer) }
-    expect publish("cy", moon, due: "2028-09-14") == "OK\n"
-    expect publish("ann", moon) == "OK\n"
+  with_everyone(() => {
+    expect send("cy", "DRAFT 2028-09-14 {moon}") == "OK\n"
+    expect send("ann", moon_draft) == "OK\n"
     wait(2h)
 
-    expect publish("bo", retouched_moon, due: "2027-10-05")
+    expect send("bo", "DRAFT 2027-10-05 {dusk}")
       == "OK\nALIKE 1 ann 2027-09-14 palette,layout 311\n"
     expect receive("ann") == "ALIKE 1 bo 2027-10-05 palette,layout 311\n"
 
-    expect publish("bo", moon) == "OK\n"
-    expect publish("ann", retouched_moon) == "OK\n"
+    expect send("bo", moon_draft) == "OK\n"
+    expect send("ann", dusk_draft) == "OK\n"
 
-    expect publish("ann", sunrise) == "OK\nAPART 2 bo looks\n"
+    expect send("ann", sun_draft) == "OK\nAPART 2 bo looks\n"
     expect receive("bo") == "APART 2 ann looks\n"
     expect receive("cy") == ""
   })
 }
 
 test "notices wait for a designer who is away, until they say that they've seen them" {
-  with_server(() => {
-    for designer in ["ann", "bo"] { sign_in(designer) }
-    _ = publish("ann", moon)
+  with_ann_and_bo(() => {
+    _ = send("ann", moon_draft)
     close("ann")
-    _ = publish("bo", moon)
-    _ = publish("bo", moon, due: "2028-01-01")
+    _ = send("bo", moon_draft)
+    _ = send("bo", "DRAFT 2028-01-01 {moon}")
 
     expect come_back("ann", "monday")
       == "ALIKE 1 bo 2027-09-14 palette,layout 0\nAPART 2 bo dates\n"
@@ -180,11 +136,10 @@ type Stop = shutdown | crash | power_failure
 
 test "after a restart, seen notices stay gone and the numbers carry on" {
   seen = each(1, 2)
-  with_server(() => {
-    for designer in ["ann", "bo"] { sign_in(designer) }
-    _ = publish("ann", moon)
-    _ = publish("bo", moon)
-    _ = publish("bo", sunrise)
+  with_ann_and_bo(() => {
+    _ = send("ann", moon_draft)
+    _ = send("bo", moon_draft)
+    _ = send("bo", sun_draft)
     _ = receive("ann")
     expect send("ann", "SEEN {seen}") == "OK\n"
 
@@ -198,16 +153,15 @@ test "after a restart, seen notices stay gone and the numbers carry on" {
     expect come_back("ann", "ann again") == if seen == 1 { "APART 2 bo looks\n" } else { "" }
     expect come_back("bo", "bo again")
       == "ALIKE 1 ann 2027-09-14 palette,layout 0\nAPART 2 ann looks\n"
-    expect publish("bo again", moon) == "OK\nALIKE 3 ann 2027-09-14 palette,layout 0\n"
+    expect send("bo again", moon_draft) == "OK\nALIKE 3 ann 2027-09-14 palette,layout 0\n"
     expect receive("ann again") == "ALIKE 3 bo 2027-09-14 palette,layout 0\n"
   })
 }
 
 test "whatever fails, a confirmed SEEN holds, and no number is used twice" {
-  with_server(() => {
-    for designer in ["ann", "bo"] { sign_in(designer) }
-    _ = publish("bo", moon)
-    _ = publish("ann", moon)
+  with_ann_and_bo(() => {
+    _ = send("bo", moon_draft)
+    _ = send("ann", moon_draft)
     reply = simulate(() => send("ann", "SEEN 1"))
 
     waiting = come_back("ann", "ann again")
@@ -218,11 +172,10 @@ test "whatever fails, a confirmed SEEN holds, and no number is used twice" {
 }
 
 test "each of a designer's connections hears, even one that's partway through a line" {
-  with_server(() => {
-    for designer in ["ann", "bo"] { sign_in(designer) }
-    _ = publish("ann", moon)
+  with_ann_and_bo(() => {
+    _ = send("ann", moon_draft)
     expect write_bytes("tablet", "HELLO {token_of("ann")}\nLI", 1s).bytes() == "OK ann\n"
-    _ = publish("bo", moon)
+    _ = send("bo", moon_draft)
     for connection in ["ann", "tablet"] {
       expect receive(connection) == "ALIKE 1 bo 2027-09-14 palette,layout 0\n"
     }
@@ -251,10 +204,9 @@ test "colors are taken as sent, so one design in two blacks raises no warning" {
 
 // With `only: []` there are no faults, and just the order of the server's tasks changes.
 test "designers who publish at once each hear of the others once" {
-  with_server(() => {
+  with_everyone(() => {
     designers = ["ann", "bo", "cy"]
-    for designer in designers { sign_in(designer) }
-    replies = simulate(only: [], () => tasks.map(designers, designer => publish(designer, moon)))
+    replies = simulate(only: [], () => tasks.map(designers, designer => send(designer, moon_draft)))
     for i, designer in designers {
       lines = (replies[i] + receive(designer)).lines()
         .map(line => line.words().list().first_items(3).join(" "))
@@ -268,10 +220,9 @@ test "designers who publish at once each hear of the others once" {
 // This runs many times, each with a different fault: a crash, a power loss, a full disk or a failed
 // sync, at each write in turn.
 test "whatever fails, a confirmed draft is kept, and sending it again announces it just once" {
-  with_server(() => {
-    for designer in ["ann", "bo"] { sign_in(designer) }
-    _ = publish("ann", moon)
-    reply = simulate(() => publish("bo", moon))
+  with_ann_and_bo(() => {
+    _ = send("ann", moon_draft)
+    reply = simulate(() => send("bo", moon_draft))
     wait(10s)  // A slow save may outlast its connection.
 
     notice = "ALIKE 1 bo 2027-09-14 palette,layout 0\n"
@@ -281,18 +232,17 @@ test "whatever fails, a confirmed draft is kept, and sending it again announces 
     was_dropped = waiting == "" and listing == "OK 0\n"
     expect was_saved or (was_dropped and not reply.contains("OK"))
 
-    heard = come_back("bo", "bo again") + publish("bo again", moon)
+    heard = come_back("bo", "bo again") + send("bo again", moon_draft)
     expect heard.replace("OK\n", "") == "ALIKE 1 ann 2027-09-14 palette,layout 0\n"
     expect waiting + receive("ann again") == notice
   })
 }
 
 test "a draft whose designer hangs up during a slow save is announced once it's saved" {
-  with_server(() => {
-    for designer in ["ann", "bo"] { sign_in(designer) }
-    _ = publish("ann", moon)
+  with_ann_and_bo(() => {
+    _ = send("ann", moon_draft)
     set_disk_fault(:slow(5s))
-    expect write_bytes("bo", "DRAFT 2027-09-14 {moon}\n", 1s).bytes() == ""
+    expect write_bytes("bo", "{moon_draft}\n", 1s).bytes() == ""
     close("bo")
     expect send("ann", "LIST") == "OK 0\n"
 
@@ -305,34 +255,32 @@ test "a draft whose designer hangs up during a slow save is announced once it's 
 
 // The store may save changes that arrive together in one write, and roll them back together.
 test "whatever fails while designers publish at once, each hears of the others once" {
-  with_server(() => {
+  with_everyone(() => {
     designers = ["ann", "bo", "cy"]
-    for designer in designers { sign_in(designer) }
-    replies = simulate(() => tasks.map(designers, designer => publish(designer, moon)))
+    replies = simulate(() => tasks.map(designers, designer => send(designer, moon_draft)))
 
     // Only a draft that wasn't confirmed is sent again. A slow save's notices may precede the
     // reply.
     for i, designer in designers {
       _ = come_back(designer, "{designer} again")
       if not replies[i].contains("OK\n") {
-        expect publish("{designer} again", moon).lines().has("OK")
+        expect send("{designer} again", moon_draft).lines().has("OK")
       }
     }
 
     for designer in designers {
       others = designers.filter(other => other != designer)
       likenesses = others.map(other => "{other} 2027-09-14 palette,layout 0")
-      var desk = Desk {}
-      desk.hear(come_back(designer, "{designer} later"), likenesses.map(each => "ALIKE {each}"))
+      var inbox = Inbox {}
+      inbox.hear(come_back(designer, "{designer} later"), likenesses.map(each => "ALIKE {each}"))
       expect send("{designer} later", "LIST") == "OK 2\n{likenesses.join("\n")}\n"
     }
   })
 }
 
 test "a designer who stops reading holds nobody up, and is told what their full inbox dropped" {
-  with_server(() => {
-    for designer in ["ann", "bo"] { sign_in(designer) }
-    _ = publish("ann", "000000")
+  with_ann_and_bo(() => {
+    _ = send("ann", "DRAFT 2027-09-14 000000")
     for _ in 0..21 {
       reply = write_bytes("bo", "DRAFT 2027-09-14 000000\nWITHDRAW\n".repeat(50), 10s)
       expect reply.bytes().utf8_lossy().count("OK\n") == 100
@@ -358,7 +306,7 @@ test "a connection is closed once its output has been blocked for 60 seconds, an
   with_server(() => {
     for designer in ["ann", "bo"] {
       sign_in(designer)
-      _ = publish(designer, moon)
+      _ = send(designer, moon_draft)
     }
 
     // These replies are more than the network holds, and ann reads none of them for now.
@@ -377,22 +325,6 @@ test "a connection is closed once its output has been blocked for 60 seconds, an
 }
 
 // ## A designer's older connections
-
-const moon_draft = "DRAFT 2027-09-14 102040,f0e0c0 102040,102040 102040,102040"
-const sun_draft = "DRAFT 2027-09-14 c02000 c02000 ffd040"
-const sea_draft = "DRAFT 2027-09-14 ffffff 00a0a0 004040"
-const like_bo = "bo 2027-09-14 palette,layout 0\n"
-const like_ann = "ann 2027-09-14 palette,layout 0\n"
-
-// Bo has published the moon, and then ann has signed in on A1, A2 and so on.
-fn with_ann_on(connections: Int, scenario: fn()) {
-  with_server(() => {
-    sign_in("bo")
-    expect send("bo", moon_draft) == "OK\n"
-    for i in 1..=connections { expect come_back("ann", "A{i}") == "" }
-    scenario()
-  })
-}
 
 test "drafts that were left waiting on a dropped connection don't replace a confirmed one" {
   delay = each(0s, 5ms, 2s)
@@ -681,33 +613,12 @@ test "however many connections one designer leaves idle, just the last eight sta
 
 // ## Several books
 
-const sun = "c02000 c02000 ffd040"
-const dusk_draft = "DRAFT 2027-09-14 142444,f8e8c0 102040,102040 0c1c3c,102040"
-
-fn with_everyone(scenario: fn()) {
-  with_server(() => {
-    for designer in ["ann", "bo", "cy"] { sign_in(designer) }
-    scenario()
-  })
-}
-
-// Makes a change, and expects each designer to hear just that line, or nothing for "".
-fn change(actor: Str, line: Str, ann: Str = "", bo: Str = "", cy: Str = "") {
-  own_notices = after_ok(send(actor, line))
-  for (reader, notice) in [("ann", ann), ("bo", bo), ("cy", cy)] {
-    heard = if reader == actor { copy own_notices } else { receive(reader) }
-    expect heard == if notice == "" { "" } else { "{notice}\n" }
-  }
-}
-
-fn counted(lines: [Text]) -> Text { "OK {lines.size}\n{lines.map(line => "{line}\n").join("")}" }
-
 test "notices name both books, and a change to one book leaves the others alone" {
   with_everyone(() => {
     change("bo", moon_draft)
     change(
       "ann",
-      "BOOK dune DRAFT 2027-10-05 {retouched_moon}",
+      "BOOK dune DRAFT 2027-10-05 {dusk}",
       ann: "ALIKE 1 bo 2027-09-14 palette,layout 311 dune -",
       bo: "ALIKE 1 ann 2027-10-05 palette,layout 311 - dune",
     )
@@ -731,7 +642,7 @@ test "a designer's own books are never alike, and LIST has a line for each pair 
     change("ann", moon_draft)
     expect send("ann", "LIST") == "OK 0\n"
 
-    var bo = Desk {}, ann = Desk {}
+    var bo = Inbox {}, ann = Inbox {}
     bo.hear(after_ok(send("bo", moon_draft)), [
       "ALIKE ann 2027-09-14 palette,layout 0",
       "ALIKE ann 2027-09-14 palette,layout 0 - emma",
@@ -780,7 +691,7 @@ test "books in one series aren't alike, and a book keeps its series through a ne
   with_everyone(() => {
     change("ann", "BOOK one SERIES saga {moon_draft}")
     change("bo", "BOOK two SERIES saga {moon_draft}")
-    change("bo", "BOOK two DRAFT 2027-10-05 {retouched_moon}")
+    change("bo", "BOOK two DRAFT 2027-10-05 {dusk}")
 
     _ = after_ok(send("cy", "BOOK lone {moon_draft}"))
     expect receive("ann") == "ALIKE 1 cy 2027-09-14 palette,layout 0 one lone\n"
@@ -809,7 +720,7 @@ test "a change of series starts and ends resemblances, and a withdrawal forgets 
       ("WITHDRAW", ""),
       ("DRAFT 2027-12-13 {moon}", "ALIKE 3 bo 2027-12-13 palette,layout 0 one two\n"),
       ("SERIES saga DRAFT 2027-12-14 {moon}", "APART 4 bo dates one two\n"),
-      ("SERIES - DRAFT 2027-09-14 {sun}", ""),
+      ("SERIES - {sun_draft}", ""),
     ] {
       _ = after_ok(send("bo", "BOOK two {request}"))
       expect receive("ann") == notice
@@ -889,7 +800,7 @@ test "a renamed book goes by its new name in requests, lists and notices" {
     change("bo", moon_draft)
     change(
       "ann",
-      "DRAFT 2027-10-05 {retouched_moon}",
+      "DRAFT 2027-10-05 {dusk}",
       ann: "ALIKE 1 bo 2027-09-14 palette,layout 311",
       bo: "ALIKE 1 ann 2027-10-05 palette,layout 311",
     )
@@ -911,7 +822,7 @@ test "a designer with two lookalikes hears of a rename once, and older notices k
   with_everyone(() => {
     change("ann", "BOOK one SERIES saga {moon_draft}")
     change("bo", "BOOK two SERIES saga {moon_draft}")
-    var cy = Desk {}
+    var cy = Inbox {}
     for (request, distance, name) in [(moon_draft, 0, "a"), (dusk_draft, 311, "b")] {
       cy.hear(after_ok(send("cy", "BOOK {name} {request}")), [
         "ALIKE ann 2027-09-14 palette,layout {distance} {name} one",
@@ -1086,11 +997,11 @@ const ann_heard = "ALIKE 1 bo 2027-09-14 palette,layout 311 dune-2 -\n"
 const bo_heard = "ALIKE 1 ann 2027-10-05 palette,layout 311 - dune-2\n"
 
 // On A1, ann has published dune, and dune-2, which resembles bo's book.
-fn with_two_dunes(scenario: fn()) {
+fn with_two_dunes(scene: fn()) {
   with_ann_on(1, () => {
     expect send("A1", "BOOK dune DRAFT 2027-08-01 {sun}") == "OK\n"
-    expect send("A1", "BOOK dune-2 DRAFT 2027-10-05 {retouched_moon}") == "OK\n{ann_heard}"
-    scenario()
+    expect send("A1", "BOOK dune-2 DRAFT 2027-10-05 {dusk}") == "OK\n{ann_heard}"
+    scene()
   })
 }
 
@@ -1276,10 +1187,10 @@ test "whatever fails, BOOKS is the last word on several changes once an unused n
 
 type Designer = ann | bo | cy
 
-table Design | artwork: Str   | is_moon: Bool {
-  plain_moon | moon           | true
-  retouched  | retouched_moon | true
-  dawn       | sunrise        | false
+table Design | artwork: Str | is_moon: Bool {
+  plain_moon | moon         | true
+  retouched  | dusk         | true
+  dawn       | sun          | false
 }
 
 table Due   | date: Str    | day: Int {
@@ -1315,9 +1226,8 @@ type Steps = List<(Designer, Action)> where it.size <= 16
 
 data Work { design: Design, due: Due, line: Line }
 
-// `books` goes by title. `notices` has every line that the designer was ever sent, of which they've
-// seen the first `seen`.
-data Desk { books: List<Work?> = [none, none], notices: List<Text> = [], seen: Int = 0 }
+// `books` goes by title.
+data Desk { books: List<Work?> = [none, none], inbox: Inbox = Inbox {} }
 
 fn Desk.draft(edit self, title: Title, line: Line?, design: Design, due: Due) {
   @books[Int(title)] = Work {
@@ -1423,22 +1333,9 @@ fn expect_lists(desks: [Desk], reader: Designer) {
   expect send(reader.name, "BOOKS") == counted(books.sorted().map(((_, line)) => line))
 }
 
-// Expects these lines to be the news under the next numbers. One revision's may come in any order.
-fn Desk.hear(edit self, lines: Str, news: [Text]) {
-  var heard = List<Text>()
-  for line in lines.lines() {
-    @notices.push("{line}\n")
-    words = line.words().list()
-    expect words[1] == "{@notices.size}"
-    heard.push("{words[0]} {words[2..].join(" ")}")
-  }
-
-  expect heard.sorted() == news
-}
-
 fn expect_unseen_again(designer: Designer, desk: Desk) {
   close(designer.name)
-  expect come_back(designer.name, designer.name) == desk.notices[desk.seen..].join("")
+  expect come_back(designer.name, designer.name) == desk.inbox.unseen()
 }
 
 // Takes the step on both the broker and the model, and returns the notices after its reply.
@@ -1447,7 +1344,7 @@ fn act(edit desks: [Desk], actor: Designer, action: Action) -> Text {
   match action {
     :draft(design, due) => {
       desk.draft(:plain, none, design, due)
-      return after_ok(publish(actor.name, design.artwork, due.date))
+      return after_ok(send(actor.name, "DRAFT {due.date} {design.artwork}"))
     }
     :withdraw => {
       desk.books[Int(Title.plain)] = none
@@ -1485,11 +1382,11 @@ fn act(edit desks: [Desk], actor: Designer, action: Action) -> Text {
       return after_ok(send(actor.name, "BOOK {title.word} WITHDRAW"))
     }
     :see(choice) => {
-      number = Int(choice) % (desk.notices.size + 2)
-      exists = number <= desk.notices.size
+      number = Int(choice) % (desk.inbox.notices.size + 2)
+      exists = number <= desk.inbox.notices.size
       expect send(actor.name, "SEEN {number}")
         == if exists { "OK\n" } else { "ERR no_such_notice\n" }
-      if exists { desk.seen = max(desk.seen, number) }
+      if exists { desk.inbox.seen = max(desk.inbox.seen, number) }
     }
     :reconnect => expect_unseen_again(actor, desk)
     :cut_power => {
@@ -1500,10 +1397,6 @@ fn act(edit desks: [Desk], actor: Designer, action: Action) -> Text {
   }
 
   ""
-}
-
-fn after_ok(reply: Str) -> Text {
-  reply.strip_prefix("OK\n") else panic("it was refused: {reply}")
 }
 
 test "every designer is sent just what a plain model sends them" (steps: Steps) {
@@ -1526,7 +1419,7 @@ test "every designer is sent just what a plain model sends them" (steps: Steps) 
           news_for(reader, before, desks)
         }
 
-        desks[Int(reader)].hear(lines, news)
+        desks[Int(reader)].inbox.hear(lines, news)
         expect_lists(desks, reader)
       }
     }
@@ -1546,7 +1439,7 @@ fn Office.connect(edit self, owner: Designer) {
   @sign_ins += 1
   name = "{owner.name} {@sign_ins}"
   desk = @desks[Int(owner)]
-  expect come_back(owner.name, name) == desk.notices[desk.seen..].join("")
+  expect come_back(owner.name, name) == desk.inbox.unseen()
   @links.push(Link { name, owner })
   if @links.count(link => link.owner == owner) > 8 {
     earliest = @links.find_where(link => link.owner == owner) else panic("they have nine")
@@ -1579,7 +1472,7 @@ fn Office.revise(edit self, at: Int, design: Design?) {
       .filter(link => link.owner == reader)
       .map(link => if link.name == name { copy own_notices } else { receive(link.name) })
     news = news_for(reader, before, @desks)
-    @desks[Int(reader)].hear(heard[0], news)
+    @desks[Int(reader)].inbox.hear(heard[0], news)
     expect heard.all(lines => lines == heard[0])
   }
 }
@@ -1607,8 +1500,8 @@ fn Office.make_move(edit self, edit rng: random.Rng) {
     13..=15 => expect send(name, "DRAFT 2027-02-30 102040") == "ERR bad_date\n"
     16..=18 => {
       edit desk = @desks[Int(owner)]
-      desk.seen = desk.notices.size
-      expect send(name, "SEEN {desk.seen}") == "OK\n"
+      desk.inbox.seen = desk.inbox.notices.size
+      expect send(name, "SEEN {desk.inbox.seen}") == "OK\n"
     }
     19..=21 => close(@links.remove(at).name)
     22 => {

@@ -1,6 +1,13 @@
 // Artwork for the tests.
 import ./grid { Color, Grid }
 
+// These are written as in a request. Dusk is the moon retouched, at a distance of 311 from it, and
+// no other two are alike.
+pub const moon = "102040,f0e0c0 102040,102040 102040,102040"
+pub const dusk = "142444,f8e8c0 102040,102040 0c1c3c,102040"
+pub const sun = "c02000 c02000 ffd040"
+pub const sea = "ffffff 00a0a0 004040"
+
 // Reads rows as they're written in a request.
 pub fn grid_of(text: Str) -> Grid {
   grid.parse(text.words().list()) else panic("it's not a grid")
