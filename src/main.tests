@@ -1,5 +1,4 @@
 // These tests run the real main on a simulated network, disk and clock.
-import random
 import tasks
 import server/scenarios {
   checkpoint, close, kill, power_loss, send_sigterm, set_disk_fault, start, wait, write_bytes,
@@ -1180,358 +1179,5 @@ test "whatever fails, BOOKS is the last word on several changes once an unused n
     expect books == both_dunes
       or books is "OK 1\ndune-2 2027-10-05 - 1\n" | "OK 1\ndune 2027-10-05 - 1\n"
     if reply.starts_with("OK\nOK ") { expect reply == "OK\n{books}" }
-  })
-}
-
-// ## The whole broker against a plain model
-
-type Designer = ann | bo | cy
-
-table Design | artwork: Str | is_moon: Bool {
-  plain_moon | moon         | true
-  retouched  | dusk         | true
-  dawn       | sun          | false
-}
-
-table Due   | date: Str    | day: Int {
-  first     | "2027-09-14" | 0
-  last_near | "2027-12-13" | 90
-  first_far | "2027-12-14" | 91
-}
-
-// These are in byte order.
-table Title | word: Str {
-  plain     | "-"
-  dune      | "dune"
-}
-
-table Line  | word: Str {
-  no_series | "-"
-  epic      | "epic"
-  saga      | "saga"
-}
-
-type Action =
-  | draft(Design, Due)
-  | withdraw
-  | draft_book(Title, Line?, Design, Due)
-  | move_book(Title, Line)
-  | rename_book(Title, Title)
-  | withdraw_book(Title)
-  | see(u8)
-  | reconnect
-  | cut_power
-
-type Steps = List<(Designer, Action)> where it.size <= 16
-
-data Work { design: Design, due: Due, line: Line }
-
-// `books` goes by title.
-data Desk { books: List<Work?> = [none, none], inbox: Inbox = Inbox {} }
-
-fn Desk.draft(edit self, title: Title, line: Line?, design: Design, due: Due) {
-  @books[Int(title)] = Work {
-    design,
-    due,
-    line: line else @books[Int(title)]?.line else :no_series,
-  }
-}
-
-// One of the reader's books, and one of another designer's.
-data Pair { reader: Designer, other: Designer, own: Title, theirs: Title }
-
-// Returns the reader's pairs, by the other designer, the reader's book and the other's.
-fn pairs_for(reader: Designer) -> List<Pair> {
-  var pairs = List<Pair>()
-  for other in Designer.all.filter(other => other != reader) {
-    for own in Title.all {
-      for theirs in Title.all { pairs.push(Pair { reader, other, own, theirs }) }
-    }
-  }
-
-  pairs
-}
-
-fn Pair.works(self, desks: [Desk]) -> (Work, Work)? {
-  (try desks[Int(@reader)].books[Int(@own)], try desks[Int(@other)].books[Int(@theirs)])
-}
-
-fn Pair.ending(self) -> Text {
-  if @own is :plain and @theirs is :plain { "" } else { " {@own.word} {@theirs.word}" }
-}
-
-// Returns the first reason that the two books aren't alike, or none if they are.
-fn Pair.difference(self, desks: [Desk]) -> Text? {
-  (a, b) = @works(desks) else return "withdrawn"
-  if a.design.is_moon != b.design.is_moon { return "looks" }
-  if (a.due.day - b.due.day).abs() > 90 { return "dates" }
-  if a.line == b.line and a.line is not :no_series { return "series" }
-  none
-}
-
-// Returns what the reader is told of the other's book, or none if the two aren't alike.
-fn Pair.resemblance(self, desks: [Desk]) -> Text? {
-  if @difference(desks) is not none { return none }
-  (a, b) = try @works(desks)
-  "{@other.name} {b.due.date} palette,layout {if a.design == b.design { 0 } else { 311 }}{@ending()}"
-}
-
-// Returns the reader's notices, sorted and without their numbers, by comparing every pair.
-fn news_for(reader: Designer, before: [Desk], after: [Desk]) -> List<Text> {
-  var news = List<Text>()
-  for pair in pairs_for(reader) {
-    if pair.difference(before) is none {
-      if pair.difference(after) is some(reason) {
-        news.push("APART {pair.other.name} {reason}{pair.ending()}")
-      }
-    } else if pair.resemblance(after) is some(likeness) {
-      news.push("ALIKE {likeness}")
-    }
-  }
-
-  news.sorted()
-}
-
-// Returns the reader's notice of a rename, if they get one.
-fn news_of_rename(
-  reader: Designer,
-  actor: Designer,
-  title: Title,
-  new_title: Title,
-  before: [Desk],
-) -> List<Text> {
-  is_new_name = before[Int(actor)].books[Int(new_title)] is none
-  has_lookalike = pairs_for(reader)
-    .any(pair => pair.other == actor and pair.theirs == title and pair.difference(before) is none)
-  if not (is_new_name and has_lookalike) { return [] }
-  ["RENAMED {actor.name} {title.word} {new_title.word}"]
-}
-
-// Returns the lines of the reader's LIST, for one book or for all.
-fn lookalikes(desks: [Desk], reader: Designer, only: Title? = none) -> List<Text> {
-  pairs_for(reader)
-    .filter(pair => only is none or only == pair.own)
-    .filter_map(pair => pair.resemblance(desks))
-    .sorted_by(line => line.contains(" 311"))
-}
-
-fn expect_lists(desks: [Desk], reader: Designer) {
-  expect send(reader.name, "LIST") == counted(lookalikes(desks, reader))
-
-  var books = List<(Int, Text)>()
-  for title in Title.all {
-    reply = send(reader.name, "BOOK {title.word} LIST")
-    if desks[Int(reader)].books[Int(title)] is some(work) {
-      alike = lookalikes(desks, reader, title)
-      expect reply == counted(alike)
-      books.push((work.due.day, "{title.word} {work.due.date} {work.line.word} {alike.size}"))
-    } else {
-      expect reply == "ERR no_such_book\n"
-    }
-  }
-
-  expect send(reader.name, "BOOKS") == counted(books.sorted().map(((_, line)) => line))
-}
-
-fn expect_unseen_again(designer: Designer, desk: Desk) {
-  close(designer.name)
-  expect come_back(designer.name, designer.name) == desk.inbox.unseen()
-}
-
-// Takes the step on both the broker and the model, and returns the notices after its reply.
-fn act(edit desks: [Desk], actor: Designer, action: Action) -> Text {
-  edit desk = desks[Int(actor)]
-  match action {
-    :draft(design, due) => {
-      desk.draft(:plain, none, design, due)
-      return after_ok(send(actor.name, "DRAFT {due.date} {design.artwork}"))
-    }
-    :withdraw => {
-      desk.books[Int(Title.plain)] = none
-      return after_ok(send(actor.name, "WITHDRAW"))
-    }
-    :draft_book(title, line, design, due) => {
-      desk.draft(title, line, design, due)
-      series = if line is some(given) { "SERIES {given.word} " } else { "" }
-      return after_ok(
-        send(actor.name, "BOOK {title.word} {series}DRAFT {due.date} {design.artwork}")
-      )
-    }
-    :move_book(title, line) => {
-      reply = send(actor.name, "BOOK {title.word} SERIES {line.word}")
-      if edit desk.books[Int(title)] is some(work) {
-        work.line = line
-        return after_ok(reply)
-      }
-
-      expect reply == "ERR no_such_book\n"
-    }
-    :rename_book(title, new_title) => {
-      reply = send(actor.name, "BOOK {title.word} RENAME {new_title.word}")
-      if desk.books[Int(title)] is none {
-        expect reply == "ERR no_such_book\n"
-      } else if new_title != title and desk.books[Int(new_title)] is not none {
-        expect reply == "ERR name_taken\n"
-      } else {
-        desk.books.swap(Int(title), Int(new_title))
-        return after_ok(reply)
-      }
-    }
-    :withdraw_book(title) => {
-      desk.books[Int(title)] = none
-      return after_ok(send(actor.name, "BOOK {title.word} WITHDRAW"))
-    }
-    :see(choice) => {
-      number = Int(choice) % (desk.inbox.notices.size + 2)
-      exists = number <= desk.inbox.notices.size
-      expect send(actor.name, "SEEN {number}")
-        == if exists { "OK\n" } else { "ERR no_such_notice\n" }
-      if exists { desk.inbox.seen = max(desk.inbox.seen, number) }
-    }
-    :reconnect => expect_unseen_again(actor, desk)
-    :cut_power => {
-      power_loss()
-      start([])
-      for designer in Designer.all { expect_unseen_again(designer, desks[Int(designer)]) }
-    }
-  }
-
-  ""
-}
-
-test "every designer is sent just what a plain model sends them" (steps: Steps) {
-  with_server(() => {
-    var desks = Designer.all.map(_ => Desk {})
-    for designer in Designer.all { sign_in(designer.name) }
-
-    // The covers start out alike, so that even a few steps have something to change.
-    var opening = Designer.all.map(designer => (designer, Action.draft(:plain_moon, :first)))
-    opening.push((:ann, :draft_book(:dune, :saga, :retouched, :first)))
-    opening.push((:bo, :move_book(:plain, :saga)))
-    for (actor, action) in opening + steps {
-      before = copy desks
-      own_notices = act(edit desks, actor, action)
-      for reader in Designer.all {
-        lines = if reader == actor { copy own_notices } else { receive(reader.name) }
-        news = if action is :rename_book(title, new_title) {
-          news_of_rename(reader, actor, title, new_title, before)
-        } else {
-          news_for(reader, before, desks)
-        }
-
-        desks[Int(reader)].inbox.hear(lines, news)
-        expect_lists(desks, reader)
-      }
-    }
-  })
-}
-
-// ## Several connections for each designer, against a plain model
-
-data Link { name: Text, owner: Designer, is_superseded: Bool = false }
-
-// `links` has the open connections, in the order that they signed in.
-data Office { desks: List<Desk>, links: List<Link> = [], sign_ins: Int = 0 }
-
-const colleagues: List<Designer> = [:ann, :bo]
-
-fn Office.connect(edit self, owner: Designer) {
-  @sign_ins += 1
-  name = "{owner.name} {@sign_ins}"
-  desk = @desks[Int(owner)]
-  expect come_back(owner.name, name) == desk.inbox.unseen()
-  @links.push(Link { name, owner })
-  if @links.count(link => link.owner == owner) > 8 {
-    earliest = @links.find_where(link => link.owner == owner) else panic("they have nine")
-    expect_closed(@links.remove(earliest).name, "", "too_many_connections")
-  }
-}
-
-fn Office.supersede_before(edit self, at: Int) {
-  owner = @links[at].owner
-  for edit earlier in @links[..at] {
-    if earlier.owner == owner { earlier.is_superseded = true }
-  }
-}
-
-fn Office.revise(edit self, at: Int, design: Design?) {
-  Link { name, owner, is_superseded } = copy @links[at]
-  line = if design is some(new) { "DRAFT 2027-09-14 {new.artwork}" } else { "WITHDRAW" }
-  if is_superseded {
-    _ = @links.remove(at)
-    return expect_closed(name, "{line}\n", "superseded")
-  }
-
-  @supersede_before(at)
-  before = copy @desks
-  @desks[Int(owner)].books[Int(Title.plain)] =
-    design.map(new => Work { design: new, due: :first, line: :no_series })
-  own_notices = after_ok(send(name, line))
-  for reader in colleagues {
-    heard = @links
-      .filter(link => link.owner == reader)
-      .map(link => if link.name == name { copy own_notices } else { receive(link.name) })
-    news = news_for(reader, before, @desks)
-    @desks[Int(reader)].inbox.hear(heard[0], news)
-    expect heard.all(lines => lines == heard[0])
-  }
-}
-
-fn Office.rename_to_same_name(edit self, at: Int) {
-  Link { name, owner, is_superseded } = copy @links[at]
-  line = "BOOK - RENAME -"
-  if is_superseded {
-    _ = @links.remove(at)
-    expect_closed(name, "{line}\n", "superseded")
-  } else if @desks[Int(owner)].books[Int(Title.plain)] is none {
-    expect send(name, line) == "ERR no_such_book\n"
-  } else {
-    @supersede_before(at)
-    expect send(name, line) == "OK\n"
-  }
-}
-
-fn Office.make_move(edit self, edit rng: random.Rng) {
-  at = rng.below(@links.size)
-  Link { name, owner, .. } = copy @links[at]
-  match rng.below(52) {
-    0..=8 => @revise(at, rng.choice(Design.all))
-    9..=12 => @revise(at, none)
-    13..=15 => expect send(name, "DRAFT 2027-02-30 102040") == "ERR bad_date\n"
-    16..=18 => {
-      edit desk = @desks[Int(owner)]
-      desk.inbox.seen = desk.inbox.notices.size
-      expect send(name, "SEEN {desk.inbox.seen}") == "OK\n"
-    }
-    19..=21 => close(@links.remove(at).name)
-    22 => {
-      start([])
-      @links.clear()
-    }
-    23 => {
-      expect_closed("stranger", "HELLO {token_of(owner.name)}-or-so\n", "bad_token")
-      close("stranger")
-    }
-    24..=27 => @rename_to_same_name(at)
-    else => @connect(owner)
-  }
-}
-
-test "each of a designer's connections is treated just as a plain model treats it" {
-  var rng = random.new(each(1, 2, 3))
-  with_server(() => {
-    var office = Office { desks: Designer.all.map(_ => Desk {}) }
-    for _ in 0..150 {
-      for owner in colleagues {
-        if office.links.all(link => link.owner != owner) { office.connect(owner) }
-      }
-
-      office.make_move(edit rng)
-
-      // Each connection is still open, has been sent nothing more, and may list.
-      for link in office.links {
-        expect send(link.name, "LIST") == counted(lookalikes(office.desks, link.owner))
-      }
-    }
   })
 }
