@@ -41,7 +41,8 @@ fn run_listener(address: net.Address, tokens: config.Tokens, limits: listener.Op
 
 fn main() { run_broker(talk.options) }
 
-fn run_broker(limits: listener.Options) {
+// This is split from `main` so that a test can run the broker with room for only a few connections.
+pub fn run_broker(limits: listener.Options) {
   system.private_file_modes()  // so that this machine's other users can't read the drafts
   options = cli.read<Options>("lookalike")
   tokens = config.tokens_from_file(options.designers.path())
