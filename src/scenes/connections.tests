@@ -5,8 +5,8 @@ import server/scenarios { close, set_disk_fault, wait, write_bytes }
 import ../main
 import ../talk
 import ./helpers {
-  come_back, counted, expect_closed, like_ann, like_bo, moon_draft, receive, send, sign_in,
-  sun_draft, token_of, with_ann_on, with_program, with_server,
+  come_back, counted, displace_ann, expect_closed, like_ann, like_bo, moon_draft, receive, send,
+  sign_in, sun_draft, token_of, with_ann_and_bo, with_ann_on, with_program, with_server,
 }
 
 with scenarios
@@ -146,6 +146,16 @@ test "a connection that loses its seat while its output is blocked is closed wit
     expect reply.is_closed()
     expect reply.bytes().ends_with("{like_bo}ERR too_many_connections\n") == (blocked_for < 5s)
     expect send("A2", "SEEN 1") == "ALIKE 1 {like_bo}OK\n"
+  })
+}
+
+test "cutting off a displaced connection that has already hung up closes no other" {
+  with_ann_and_bo(() => {
+    displace_ann()
+    sign_in("cy")
+    wait(6s)
+    expect send("cy", "LIST") == "OK 0\n"
+    for i in 1..=8 { expect send("A{i}", "LIST") == "OK 0\n" }
   })
 }
 

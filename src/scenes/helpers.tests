@@ -1,5 +1,5 @@
 // What the scenes share. A scene runs the real main on a simulated network, disk and clock.
-import server/scenarios { write_bytes }
+import server/scenarios { close, write_bytes }
 import ../main
 import ../samples { dusk, moon, sea, sun }
 
@@ -51,6 +51,13 @@ pub fn expect_closed(connection: Str, text: [u8], reason: Str) {
   reply = write_bytes(connection, text, 10s)
   expect reply.bytes().utf8_lossy() == "ERR {reason}\n"
   expect reply.is_closed()
+}
+
+// Ann signs in again on A1 to A8. Her first connection reads that it's displaced, and hangs up.
+pub fn displace_ann() {
+  for i in 1..=8 { expect come_back("ann", "A{i}") == "" }
+  expect_closed("ann", "", "too_many_connections")
+  close("ann")
 }
 
 // Makes a change under `with_everyone`, and expects each designer to hear just that line, or

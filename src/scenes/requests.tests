@@ -1,7 +1,10 @@
 // Who may send a request, and which refusals close the connection.
 import server/scenarios
 import ../samples { moon }
-import ./helpers { change, expect_closed, moon_draft, send, sign_in, with_everyone, with_server }
+import ./helpers {
+  change, come_back, expect_closed, moon_draft, send, sign_in, token_of, with_ann_and_bo,
+  with_everyone, with_server,
+}
 
 with scenarios
 
@@ -25,6 +28,18 @@ test "a bad draft is refused, and a line that isn't a command closes the connect
 
     sign_in("bo")
     expect_closed("bo", "DRAFT 2027-09-14 {"102040,".repeat(5000)}\n", "too_long")
+  })
+}
+
+test "a line may end in CR LF, but one that isn't UTF-8 or a second HELLO closes the connection" {
+  with_ann_and_bo(() => {
+    expect send("ann", "BOOK dune {moon_draft}\r") == "OK\n"
+    lines = concat(["BOOK dun", [0xFF], " WITHDRAW\nBOOK dune WITHDRAW\n"])
+    expect_closed("ann", lines, "unknown_command")
+
+    expect come_back("ann", "ann again") == ""
+    expect send("ann again", "BOOKS") == "OK 1\ndune 2027-09-14 - 0\n"
+    expect_closed("ann again", "HELLO {token_of("ann")}\n", "unknown_command")
   })
 }
 

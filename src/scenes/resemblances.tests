@@ -3,7 +3,8 @@ import tasks
 import server/scenarios { wait }
 import ../samples { dusk, moon, sun }
 import ./helpers {
-  after_ok, change, counted, dusk_draft, Inbox, moon_draft, receive, send, sun_draft, with_everyone,
+  after_ok, change, counted, dusk_draft, Inbox, moon_draft, receive, send, sun_draft,
+  with_ann_and_bo, with_everyone,
 }
 
 with scenarios
@@ -24,6 +25,21 @@ test "both designers hear when their covers meet, only once, and again when they
     expect send("ann", sun_draft) == "OK\nAPART 2 bo looks\n"
     expect receive("bo") == "APART 2 ann looks\n"
     expect receive("cy") == ""
+  })
+}
+
+test "plain covers match in layout, gain a quality in silence, and part on the 91st day" {
+  with_ann_and_bo(() => {
+    expect send("ann", "DRAFT 1999-12-31 ffffff") == "OK\n"
+    expect send("bo", "DRAFT 2000-03-30 ffffcc") == "OK\nALIKE 1 ann 1999-12-31 layout 4000\n"
+    expect receive("ann") == "ALIKE 1 bo 2000-03-30 layout 4000\n"
+
+    expect send("bo", "DRAFT 2000-03-30 ffffff") == "OK\n"
+    expect receive("ann") == ""
+    expect send("ann", "LIST") == "OK 1\nbo 2000-03-30 palette,layout 0\n"
+
+    expect send("bo", "DRAFT 2000-03-31 ffffff") == "OK\nAPART 2 ann dates\n"
+    expect receive("ann") == "APART 2 bo dates\n"
   })
 }
 

@@ -1,7 +1,9 @@
 // A notice reaches each of its reader's connections, until it's seen or crowded out.
 import server/scenarios { close, kill, power_loss, send_sigterm, start, write_bytes }
 import ../samples { moon }
-import ./helpers { come_back, moon_draft, receive, send, sun_draft, token_of, with_ann_and_bo }
+import ./helpers {
+  after_ok, come_back, moon_draft, receive, send, sun_draft, token_of, with_ann_and_bo,
+}
 
 with scenarios
 
@@ -51,6 +53,22 @@ test "a designer who stops reading holds nobody up, and is told what their full 
     expect lines.size == 2_001
     expect lines[..2] == ["MISSED 100", "ALIKE 101 bo 2027-09-14 palette,layout 0"]
     expect lines[2_000] == "APART 2100 bo withdrawn"
+  })
+}
+
+test "renames can crowd a warning out of an inbox, and LIST still shows the lookalike" {
+  with_ann_and_bo(() => {
+    expect send("ann", moon_draft) == "OK\n"
+    close("ann")
+    _ = after_ok(send("bo", "BOOK a {moon_draft}"))
+    for _ in 0..20 {
+      reply = write_bytes("bo", "BOOK a RENAME b\nBOOK b RENAME a\n".repeat(50), 10s)
+      expect reply.bytes() == "OK\n".repeat(100)
+    }
+
+    renames = List.filled_by(1_000, i => "RENAMED {2 * i + 2} bo a b\nRENAMED {2 * i + 3} bo b a\n")
+    expect come_back("ann", "ann again") == "MISSED 1\n{renames.join("")}"
+    expect send("ann again", "LIST") == "OK 1\nbo 2027-09-14 palette,layout 0 - a\n"
   })
 }
 
