@@ -3,12 +3,9 @@
 import base64
 import os
 import resource
-import socket
-import subprocess
 import zlib
 
-PORT = int(os.environ["PORT"])
-DUSK = "142444,f8e8c0 102040,102040 0c1c3c,102040"
+from broker import DUSK, SUN, Designer, launched, running, write_designers
 
 # The build of commit f1d1498 wrote this journal, and was then killed. Bo and then ann had published
 # the moon for 2027-09-14. Cy and then di had published a sun for that day, di had moved hers to
@@ -65,22 +62,6 @@ AAAAAAAAAAAAAAAAAAAAAAAAAAAAAAAAAAAAAAAAAADA/8PfVYLh0g==
 """
 
 
-class Designer:
-    def __init__(self, name):
-        self.socket = socket.create_connection(("127.0.0.1", PORT), timeout=30)
-        self.lines = self.socket.makefile()
-        self.expect(f"HELLO the-secret-token-of-{name}", f"OK {name}")
-
-    def hears(self, *lines):
-        for line in lines:
-            assert (heard := self.lines.readline()) == f"{line}\n", heard
-
-    def expect(self, request, *lines):
-        """Fails if any other line comes first, such as a notice that nobody expected."""
-        self.socket.sendall(f"{request}\n".encode())
-        self.hears(*lines)
-
-
 def write_data(journal):
     os.mkdir("data")
     with open("data/state.0", "w") as file:
@@ -94,23 +75,14 @@ def leave_no_room():
     resource.setrlimit(resource.RLIMIT_FSIZE, (0, 0))
 
 
-def start(prepare=None):
-    flags = ["--listen", f"127.0.0.1:{PORT}", "--designers", "designers", "--data", "data"]
-    return subprocess.Popen(
-        [os.environ["PROGRAM"], *flags], stdout=subprocess.PIPE, preexec_fn=prepare
-    )
-
-
-with open("designers", "w") as file:
-    file.writelines(f"{name} 0 the-secret-token-of-{name}\n" for name in ["ann", "bo", "cy", "di"])
-
+write_designers(["ann", "bo", "cy", "di"])
 write_data(JOURNAL)
-server = start(leave_no_room)
-try:
-    # An upgrade needs free room. Without it the broker doesn't start, and loses nothing.
+
+# An upgrade needs free room. Without it the broker doesn't start, and loses nothing.
+with launched(prepare=leave_no_room) as server:
     assert server.wait(30) == 1
-    server = start()
-    assert server.stdout.readline().startswith(b"listening")
+
+with running():
     ann, bo = Designer("ann"), Designer("bo")
     ann.hears("ALIKE 1 bo 2027-09-14 palette,layout 0")
     bo.hears("ALIKE 1 ann 2027-09-14 palette,layout 0")
@@ -122,25 +94,19 @@ try:
     bo.expect("BOOK - SERIES saga", "OK", "APART 2 ann series")
     ann.hears("APART 2 bo series")
 
-    # What was upgraded, and what has changed since, both survive another restart.
-    server.kill()
-    server.wait()
-    server = start()
-    assert server.stdout.readline().startswith(b"listening")
+# What was upgraded, and what has changed since, both survive a kill and another start.
+with running():
     ann, cy, di = Designer("ann"), Designer("cy"), Designer("di")
     ann.hears("ALIKE 1 bo 2027-09-14 palette,layout 0", "APART 2 bo series")
     ann.expect("BOOK - SERIES -", "OK", "ALIKE 3 bo 2027-09-14 palette,layout 311")
     cy.hears("APART 2 di dates")
     di.hears("ALIKE 1 cy 2027-09-14 palette,layout 0", "APART 2 cy dates")
-    di.expect("DRAFT 2027-09-15 c02000 c02000 ffd040", "OK")
+    di.expect(f"DRAFT 2027-09-15 {SUN}", "OK")
     cy.hears("ALIKE 3 di 2027-09-15 palette,layout 0")
 
-    server.kill()
-    server.wait()
-    os.rename("data", "first-data")
-    write_data(JOURNAL_WITH_BOOKS)
-    server = start()
-    assert server.stdout.readline().startswith(b"listening")
+os.rename("data", "first-data")
+write_data(JOURNAL_WITH_BOOKS)
+with running():
     ann = Designer("ann")
     ann.hears(
         "ALIKE 1 bo 2027-09-14 palette,layout 0 one -",
@@ -150,10 +116,7 @@ try:
     ann.expect("BOOK one RENAME first", "OK")
     ann.expect("BOOKS", "OK 1", "first 2027-09-14 saga 1")
 
-    server.kill()
-    server.wait()
-    server = start()
-    assert server.stdout.readline().startswith(b"listening")
+with running():
     bo = Designer("bo")
     bo.hears(
         "ALIKE 1 ann 2027-09-14 palette,layout 0 - one",
@@ -167,5 +130,3 @@ try:
         "ann 2027-09-14 palette,layout 0 dune first",
         "cy 2027-09-14 palette,layout 0 dune two",
     )
-finally:
-    server.kill()
