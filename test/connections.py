@@ -1,12 +1,40 @@
 #!/usr/bin/env python3
-"""Has one designer sign in more often than the built broker has files for, and close nothing."""
-from broker import MOON_DRAFT, Designer, limit_files, running, write_designers
+"""Has one designer sign in on more connections than she may hold, on the built broker."""
+import time
+
+from broker import MOON_DRAFT, Designer, limit_files, running, stop_cleanly, write_designers
 
 BROKER_FILES = 1024
 SIGN_INS = 1100
 
-write_designers(["ann", "bo"])
+
+def displace_and_hang_up():
+    """Returns ann's eight connections, once an earlier one has been displaced and has hung up."""
+    first, *later = [Designer("ann") for _ in range(9)]
+    first.hears("ERR too_many_connections")
+    first.hang_up()
+    return later
+
+
+write_designers(["ann", "bo", "cy"])
 limit_files(SIGN_INS + 100)
+
+# The system gives cy's connection the file number that was just freed, which the broker mustn't
+# close when the displaced one's time is up.
+with running():
+    bo, anns = Designer("bo"), displace_and_hang_up()
+    time.sleep(0.2)
+    cy = Designer("cy")
+    time.sleep(6)
+    for designer in [cy, *anns]:
+        designer.expect("LIST", "OK 0")
+
+# A shutdown doesn't wait for that time either.
+with running() as server:
+    bo, anns = Designer("bo"), displace_and_hang_up()
+    stop_cleanly(server, seconds=1)
+
+# She signs in more often than the broker has files for, and closes nothing.
 with running(prepare=lambda: limit_files(BROKER_FILES)):
     anns = [Designer("ann") for _ in range(SIGN_INS)]
     bo = Designer("bo")
