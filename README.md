@@ -132,7 +132,7 @@ These are proved for every change that the broker can make, including any that's
 - An `ALIKE` or an `APART` names the other designer and both books. An `ALIKE` has the other book's date, and the right qualities and distance. An `APART` has the right reason.
 - A renamed book has the same draft, date, series and lookalikes, and never takes the place of another. Each designer who has a lookalike of it is given one `RENAMED`, with its designer and both names. A rename gives no other notices, so there's no `ALIKE` or `APART`, and its own designer gets none.
 - Each notice goes into its reader's inbox once, under their next number. It stays there unchanged until it's marked `SEEN` or 2,000 later ones crowd it out. A seen notice never returns, and no number is used twice. That one revision can't bring more than 2,000 is only tested.
-- A change that's made for one designer can't change another's books, or mark another's notices as seen. This is also checked at run time, on every change, as is that the tree has as many covers as there are drafts.
+- A change that's made for one designer can't change another's books, or mark another's notices as seen. This is also checked at run time, on every change, as is that the tree has as many covers as there are books.
 - A superseded connection stays superseded, and a change that's made for one designer supersedes none of another's connections.
 
 These are proved of each request, once it's been parsed:

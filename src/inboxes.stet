@@ -3,7 +3,7 @@ import server/store
 import ./revision { News, Notice }
 
 // An inbox drops its oldest notice to stay within this. One revision gives a designer at most one
-// notice about each other draft, so this mustn't be less than the number of drafts.
+// notice about each other book, so this mustn't be less than the number of books.
 pub const max_unseen = 2_000
 
 pub data NoSuchNotice {}

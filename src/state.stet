@@ -8,7 +8,7 @@ import ./grid { Grid }
 import ./inboxes { Inboxes }
 import ./revision { News, Notice }
 
-pub const max_drafts = 2_000
+pub const max_books = 2_000
 const max_books_each = 50
 const only_row = 0
 
@@ -30,16 +30,17 @@ Book is store.Row {
 
 pub type State {
   pub inboxes: Inboxes = Inboxes.new(),
-  books: store.Table<BookKey, Book> = store.Table(max_rows: max_drafts),
+  books: store.Table<BookKey, Book> = store.Table(max_rows: max_books),
 
-  // The one row here has the cover of each draft. It isn't saved, but as a table it's rolled back
+  // The one row here has the cover of each book. It isn't saved, but as a table it's rolled back
   // along with the books if a change fails.
   index: store.Table<Int, Tree, store.Unsaved> = store.Table(),
 
-  // By designer, the roster's number for the connection that made their latest revision. Only here
-  // is it tested and set in the order that changes are saved. It mustn't be saved itself, since the
-  // numbers begin again at each start.
-  revisers: store.Table<Text, Int, store.Unsaved> = store.Table(),
+  // By designer, the roster's number for the connection whose revision or rename was accepted last.
+  // Their connections with lower numbers are superseded. Only here is it tested and set in the
+  // order that changes are saved. It mustn't be saved itself, since the numbers begin again at each
+  // start.
+  superseded_before: store.Table<Text, Int, store.Unsaved> = store.Table(),
 }
 
 pub State is store.Tables {
@@ -55,13 +56,13 @@ pub State is saved_state.Stored {
   // This runs after every change, and nothing is saved if a rule is broken.
   fn rules(before: State, after: State, edit tx: saved_state.Tx) {
     tx.guard_rule(
-      "the index has as many covers as there are drafts",
+      "the index has as many covers as there are books",
       after.tree().size() == after.books.size(),
     )
 
-    only_own_draft = after.books.all_changes(before.books, (key, _, _) => key.0 == tx.user_id)
-    kept_drafts = tx.keeps_rule("only its designer can replace or withdraw a draft", only_own_draft)
-    proved require kept_drafts
+    only_own_books = after.books.all_changes(before.books, (key, _, _) => key.0 == tx.user_id)
+    kept_books = tx.keeps_rule("only its designer can change a book", only_own_books)
+    proved require kept_books
 
     only_own_marks = after.inboxes.only_seen_by(before.inboxes, tx.user_id)
     kept_marks = tx.keeps_rule("only their reader can mark notices as seen", only_own_marks)
@@ -111,7 +112,7 @@ fn State.latest_covers(self) -> List<Cover> {
   covers
 }
 
-// After a start, each read builds a tree of its own until this call or a revision has kept one.
+// After a start, each read builds a tree of its own until this call or a change has kept one.
 pub fn State.keep_index(edit self) { @index.put(only_row, @tree()) }
 
 fn State.cover_of(self, key: BookKey) -> Cover? {
@@ -283,14 +284,14 @@ pub fn State.publish(
   }
 
   claim if succeeds {
-    @revisers.row(designer) == from and @revises_only(old self, designer, name)
+    @superseded_before.row(designer) == from and @revises_only(old self, designer, name)
   }
 
   @refuse_superseded(designer, from)
   earlier_series = @books.read((designer, name), book => copy book.series)
   if earlier_series is none {
     if @books.count_under(designer) >= max_books_each { fail Refusal.too_many_books }
-    if @books.size() >= max_drafts { fail Refusal.too_many_drafts }
+    if @books.size() >= max_books { fail Refusal.too_many_drafts }
   }
 
   @revise(designer, from, name, Book { draft, series: series else earlier_series else :standalone })
@@ -308,7 +309,7 @@ pub fn State.set_series(edit self, designer: Str, from: Int, name: Str, series: 
 
   claim if fails { identical(self, old self) }
   claim if succeeds {
-    @revisers.row(designer) == from and @revises_only(old self, designer, name)
+    @superseded_before.row(designer) == from and @revises_only(old self, designer, name)
   }
 
   @refuse_superseded(designer, from)
@@ -330,10 +331,14 @@ pub fn State.rename(edit self, designer: Str, from: Int, name: Str, new_name: St
 
   claim if fails { identical(self, old self) }
   claim if succeeds {
-    @revisers.row(designer) == from and @revisers.differs_only_at(old @revisers, designer)
+    @superseded_before.row(designer) == from
+      and @superseded_before.differs_only_at(old @superseded_before, designer)
   }
 
-  claim if new_name == name { identical(self, State { ..old self, revisers: @revisers }) }
+  claim if new_name == name {
+    identical(self, State { ..old self, superseded_before: @superseded_before })
+  }
+
   claim if succeeds and new_name != name {
     is_moved(@books, old @books, (designer, name), (designer, new_name))
       and if (old self).is_indexed() and (old @inboxes).is_valid() {
@@ -347,7 +352,7 @@ pub fn State.rename(edit self, designer: Str, from: Int, name: Str, new_name: St
   book = @books.get((designer, name)) else fail Refusal.no_such_book
   if new_name != name and @books.has((designer, new_name)) { fail Refusal.name_taken }
 
-  @revisers.put(designer, from)
+  @superseded_before.put(designer, from)
   if new_name == name { return }
 
   tree = @tree()
@@ -384,7 +389,7 @@ pub fn State.withdraw(edit self, designer: Str, from: Int, name: Str) {
   claim if fails { identical(self, old self) }
   claim if succeeds {
     @books.row((designer, name)) is none
-      and @revisers.row(designer) == from
+      and @superseded_before.row(designer) == from
       and @revises_only(old self, designer, name)
   }
 
@@ -393,18 +398,19 @@ pub fn State.withdraw(edit self, designer: Str, from: Int, name: Str) {
 }
 
 pub fn State.refuse_superseded(self, designer: Str, from: Int) {
-  if @revisers.get(designer) is some(latest) and from < latest { fail Refusal.superseded }
+  if @superseded_before.get(designer) is some(latest) and from < latest { fail Refusal.superseded }
 }
 
 // The book and its notices are saved in one change, so a crash can't keep one without the other.
 fn State.revise(edit self, designer: Str, from: Int, name: Str, book: Book?) {
   proved require not @is_superseded(designer, from)
-  claim @revisers.row(designer) == from and @revisers.differs_only_at(old @revisers, designer)
+  claim @superseded_before.row(designer) == from
+    and @superseded_before.differs_only_at(old @superseded_before, designer)
   claim identical(@books.row((designer, name)), book)
   claim if (old self).is_indexed() { @is_indexed() }
   claim @revises_only(old self, designer, name)
 
-  @revisers.put(designer, from)
+  @superseded_before.put(designer, from)
 
   var tree = @tree()
   key: BookKey = (designer, name)
@@ -510,15 +516,15 @@ spec fn has_lookalikes(own: Cover, count: Int, books: Books) -> Bool {
   }
 }
 
-// A revision has been accepted from a connection of theirs that signed in after this one.
+// A revision or a rename has been accepted from a connection of theirs that signed in later.
 spec fn State.is_superseded(self, designer: Str, connection: Int) -> Bool {
-  @revisers.row(designer) is some(latest) and connection < latest
+  @superseded_before.row(designer) is some(latest) and connection < latest
 }
 
 // A superseded connection stays so, and only the designer's own can have become so.
 spec fn State.keeps_superseded(self, before: State, designer: Str) -> Bool {
   (every other: Text {
-    other == designer or @revisers.row(other) == before.revisers.row(other)
+    other == designer or @superseded_before.row(other) == before.superseded_before.row(other)
   })
     and every connection: Int {
       if before.is_superseded(designer, connection) { @is_superseded(designer, connection) }

@@ -118,55 +118,55 @@ test "what designers have heard is what comparing every pair finds, and nothing 
   expect believed.size > 10
 }
 
-fn plain_draft(day: Int) -> Draft {
+fn black_draft(day: Int) -> Draft {
   Draft { due: time.Date.from_day_number(day), artwork: grid_of("000000") }
 }
 
-fn plain_book(day: Int) -> Book { Book { draft: plain_draft(day), series: :standalone } }
+fn black_book(day: Int) -> Book { Book { draft: black_draft(day), series: :standalone } }
 
 test "a full broker takes revisions, but no new designer until one withdraws" {
   var state = State {}
-  for i in 0..max_drafts { state.publish("{i}", 1, "-", plain_draft(100 * i)) }
-  expect state.publish("late", 1, "-", plain_draft(0)) fails :too_many_drafts
-  state.publish("0", 1, "-", plain_draft(1))
+  for i in 0..max_books { state.publish("{i}", 1, "-", black_draft(100 * i)) }
+  expect state.publish("late", 1, "-", black_draft(0)) fails :too_many_drafts
+  state.publish("0", 1, "-", black_draft(1))
   state.withdraw("1", 1, "-")
-  state.publish("late", 1, "-", plain_draft(0))
+  state.publish("late", 1, "-", black_draft(0))
   expect state.likenesses("late", none).size == 1
 }
 
 test "a draft that a full broker refuses supersedes nothing, and being superseded comes first" {
   var state = State {}
-  for i in 0..max_drafts { state.publish("{i}", 1, "-", plain_draft(100 * i)) }
-  expect state.publish("late", 3, "-", plain_draft(0)) fails :too_many_drafts
+  for i in 0..max_books { state.publish("{i}", 1, "-", black_draft(100 * i)) }
+  expect state.publish("late", 3, "-", black_draft(0)) fails :too_many_drafts
   state.withdraw("late", 2, "-")
-  expect state.publish("late", 1, "-", plain_draft(0)) fails :superseded
+  expect state.publish("late", 1, "-", black_draft(0)) fails :superseded
 }
 
 test "a designer with 50 books may revise them, but not add one, however full the broker is" {
   var state = State {}
-  for i in 0..50 { state.publish("ann", 1, "b{i}", plain_draft(0)) }
+  for i in 0..50 { state.publish("ann", 1, "b{i}", black_draft(0)) }
 
   // One name begins with the other, but their books are counted apart.
-  state.publish("anna", 1, "b50", plain_draft(0))
-  for i in 51..each(51, max_drafts) { state.publish("{i}", 1, "-", plain_draft(100 * i)) }
+  state.publish("anna", 1, "b50", black_draft(0))
+  for i in 51..each(51, max_books) { state.publish("{i}", 1, "-", black_draft(100 * i)) }
 
-  expect state.publish("ann", 3, "-", plain_draft(0)) fails :too_many_books
-  state.publish("ann", 2, "b0", plain_draft(1))
+  expect state.publish("ann", 3, "-", black_draft(0)) fails :too_many_books
+  state.publish("ann", 2, "b0", black_draft(1))
   state.set_series("ann", 2, "b0", :named("saga"))
-  expect state.publish("ann", 1, "-", plain_draft(0)) fails :superseded
+  expect state.publish("ann", 1, "-", black_draft(0)) fails :superseded
   state.withdraw("ann", 2, "b1")
-  state.publish("ann", 2, "-", plain_draft(0))
+  state.publish("ann", 2, "-", black_draft(0))
   expect state.likenesses("ann", none).size == 50 and state.likenesses("anna", none).size == 50
 }
 
 test "an inbox has room for all that one revision can bring" {
-  expect inboxes.max_unseen >= max_drafts
+  expect inboxes.max_unseen >= max_books
 }
 
 // Returns the rule that the caller would break by this change, while ann and bo have a notice each.
 fn broken_rule(caller: Str, change: fn(edit State)) -> Text? {
   var before = State {}
-  for designer in ["ann", "bo"] { before.publish(designer, 1, "-", plain_draft(0)) }
+  for designer in ["ann", "bo"] { before.publish(designer, 1, "-", black_draft(0)) }
   var after = copy before, tx = saved_state.fake_tx(caller, Moment.epoch())
   change(edit after)
   saved_state.run_rules(before, after, edit tx)
@@ -174,31 +174,22 @@ fn broken_rule(caller: Str, change: fn(edit State)) -> Text? {
 }
 
 test "a change that leaves a draft out of the index is refused" {
-  expect broken_rule("cy", (edit state) => state.books.put(("cy", "-"), plain_book(0)))
-    == "the index has as many covers as there are drafts"
+  expect broken_rule("cy", (edit state) => state.books.put(("cy", "-"), black_book(0)))
+    == "the index has as many covers as there are books"
 }
 
 test "a change to someone else's draft or series is refused" {
   caller = each("ann", "bo", "")
-  book = each(some(plain_book(1)), some(Book { ..plain_book(0), series: :named("saga") }), none)
+  book = each(some(black_book(1)), some(Book { ..black_book(0), series: :named("saga") }), none)
   expect broken_rule(caller, (edit state) => state.revise("ann", 1, "-", book))
-    == if caller == "ann" {
-      none
-    } else {
-      some("only its designer can replace or withdraw a draft")
-    }
+    == if caller == "ann" { none } else { some("only its designer can change a book") }
 }
 
 test "a change that renames someone else's book is refused" {
   caller = each("ann", "bo", "")
   expect broken_rule(caller, (edit state) => state.rename("ann", 1, "-", "dune") catch _ {
     panic("she has that book")
-  })
-    == if caller == "ann" {
-      none
-    } else {
-      some("only its designer can replace or withdraw a draft")
-    }
+  }) == if caller == "ann" { none } else { some("only its designer can change a book") }
 }
 
 test "a change that marks someone else's notices as seen is refused" {
