@@ -1,5 +1,5 @@
 // The saved data, and the changes that designers make to it.
-part state/lists
+part state/index, state/lists, state/superseding, state/upgrade
 
 import time
 import server/saved_state
@@ -12,10 +12,8 @@ import ./revision { News, Notice }
 
 pub const max_books = 2_000
 const max_books_each = 50
-const only_row = 0
 
 pub data Draft { due: time.Date, artwork: Grid }
-pub Draft is store.Row
 
 pub type Refusal = superseded | no_such_book | name_taken | too_many_books | too_many_drafts
 
@@ -23,11 +21,6 @@ pub type Refusal = superseded | no_such_book | name_taken | too_many_books | too
 type BookKey = (Text, Text)
 
 data Book { draft: Draft, series: Series }
-
-Book is store.Row {
-  version = 2
-  fn upgrade(take old: Draft) -> Book { Book { draft: old, series: :standalone } }
-}
 
 pub type State {
   pub inboxes: Inboxes = Inboxes.new(),
@@ -43,13 +36,6 @@ pub type State {
   // start.
   superseded_before: store.Table<Text, Int, store.Unsaved> = store.Table(),
 }
-
-pub State is store.Tables {
-  books as store.named("drafts").key_version(2, by: plain_book_of)
-}
-
-// Before there were books, a draft's key was its designer.
-fn plain_book_of(designer: Text) -> BookKey? { (designer, cover.plain_book) }
 
 pub const database = saved_state.Database<State>.new()
 
@@ -87,44 +73,6 @@ pub State is saved_state.Stored {
       proved require after.keeps_superseded(before, tx.user_id)
     }
   }
-}
-
-fn State.tree(self) -> Tree {
-  claim if @is_indexed() { are_latest(contents(result), @books) }
-
-  if @index.get(only_row) is some(tree) { return tree }
-  cover_tree.build(@latest_covers())
-}
-
-fn State.latest_covers(self) -> List<Cover> {
-  claim are_latest(result, @books)
-
-  keys = @books.keys_in(:all)
-  var covers = List<Cover>()
-  for done, key in keys {
-    invariant every each: Cover {
-      covers.count_of(each)
-        == if is_latest(each, @books) and keys[..done].has(key_of(each)) { 1 } else { 0 }
-    }
-
-    covers.push(@cover_of(key) else panic("it's in the table"))
-  }
-
-  covers
-}
-
-// After a start, each read builds a tree of its own until this call or a change has kept one.
-pub fn State.keep_index(edit self) { @index.put(only_row, @tree()) }
-
-fn State.cover_of(self, key: BookKey) -> Cover? {
-  claim (result is none) == (@books.row(key) is none)
-  claim if result is some(own) { key_of(own) == key }
-  claim every each: Cover {
-    (result == each) == (key_of(each) == key and is_latest(each, @books))
-  }
-
-  Book { draft, series } = try @books.get(key)
-  cover.measure(key.0, key.1, series, draft.due, draft.artwork)
 }
 
 // Makes this the book's latest draft. The book keeps its series, unless one is given. `from` is the
@@ -274,10 +222,6 @@ pub fn State.withdraw(edit self, designer: Str, from: Int, name: Str) {
   @revise(designer, from, name, none)
 }
 
-pub fn State.refuse_superseded(self, designer: Str, from: Int) {
-  if @superseded_before.get(designer) is some(latest) and from < latest { fail Refusal.superseded }
-}
-
 // The book and its notices are saved in one change, so a crash can't keep one without the other.
 fn State.revise(edit self, designer: Str, from: Int, name: Str, book: Book?) {
   proved require not @is_superseded(designer, from)
@@ -305,49 +249,6 @@ fn State.revise(edit self, designer: Str, from: Int, name: Str, book: Book?) {
 // ## What the claims mean
 
 type Books = store.Table<BookKey, Book>
-
-spec fn key_of(each: Cover) -> BookKey { (each.designer, each.book) }
-
-spec fn is_latest(each: Cover, books: Books) -> Bool {
-  books.row(key_of(each)) is some(book)
-    and each.series == book.series
-    and cover.is_cover_of(each, book.draft.due, book.draft.artwork)
-}
-
-// These are the covers of the books' latest drafts, once each, and no others.
-spec fn are_latest(covers: [Cover], books: Books) -> Bool {
-  every each: Cover {
-    covers.count_of(each) == if is_latest(each, books) { 1 } else { 0 }
-  }
-}
-
-// This is true after any start, whatever was saved, since there's no tree until one is built.
-spec fn State.is_indexed(self) -> Bool {
-  if @index.row(only_row) is some(tree) { are_latest(contents(tree), @books) }
-}
-
-// This is the cover of the book's draft, or none if there's no such book.
-spec fn is_current(version: Cover?, key: BookKey, books: Books) -> Bool {
-  match version {
-    some(own) => key_of(own) == key and is_latest(own, books)
-    none => books.row(key) is none
-  }
-}
-
-// A revision or a rename has been accepted from a connection of theirs that signed in later.
-spec fn State.is_superseded(self, designer: Str, connection: Int) -> Bool {
-  @superseded_before.row(designer) is some(latest) and connection < latest
-}
-
-// A superseded connection stays so, and only the designer's own can have become so.
-spec fn State.keeps_superseded(self, before: State, designer: Str) -> Bool {
-  (every other: Text {
-    other == designer or @superseded_before.row(other) == before.superseded_before.row(other)
-  })
-    and every connection: Int {
-      if before.is_superseded(designer, connection) { @is_superseded(designer, connection) }
-    }
-}
 
 // No book has changed, and nobody has been given a notice.
 spec fn State.has_no_news_since(self, before: State) -> Bool {
