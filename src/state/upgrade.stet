@@ -2,6 +2,7 @@
 // as it starts.
 part of state
 
+// A row was just a Draft.
 pub Draft is store.Row
 
 Book is store.Row {
@@ -9,9 +10,5 @@ Book is store.Row {
   fn upgrade(take old: Draft) -> Book { Book { draft: old, series: :standalone } }
 }
 
-pub State is store.Tables {
-  books as store.named("drafts").key_version(2, by: plain_book_of)
-}
-
-// Before there were books, a draft's key was its designer.
+// A row's key was just its designer.
 fn plain_book_of(designer: Text) -> BookKey? { (designer, cover.plain_book) }
