@@ -1,6 +1,7 @@
 // Each designer's notices, numbered from 1, which wait until the designer says they've seen them.
 import server/store
 import ./revision { News, Notice }
+import ./saved_news { SavedNews }
 
 // An inbox drops its oldest notice to stay within this. One revision gives a designer at most one
 // notice about each other book, so this mustn't be less than the number of books.
@@ -13,7 +14,7 @@ data Marks { seen: Int = 0, latest: Int = 0 }
 
 pub type Inboxes {
   marks: store.Table<Text, Marks> = store.Table(),
-  notices: store.Table<(Text, Int), News> = store.Table(),
+  notices: store.Table<(Text, Int), SavedNews> = store.Table(),
 }
 
 pub Inboxes is store.Tables
@@ -46,7 +47,7 @@ fn Inboxes.deliver(edit self, notice: Notice) {
   marks = @marks_of(notice.reader)
   number = marks.latest + 1
   @marks.put(notice.reader, Marks { ..marks, latest: number })
-  @notices.insert((notice.reader, number), notice.news)
+  @notices.insert((notice.reader, number), SavedNews.of(notice.news))
   if number - marks.seen > max_unseen { @notices.remove((notice.reader, number - max_unseen)) }
 }
 
@@ -74,8 +75,8 @@ pub fn Inboxes.backlog(self, reader: Str, sent: Int) -> Backlog {
   spec first = max(max(sent, seen), latest - 2_000) + 1
   spec numbers = rows.map(((key, _)) => key.1)
   prove every (key, _) in rows { key.0 == reader and key.1 > sent }
-  prove every (key, news) in rows { @notices.row(key) == news }
-  prove every (key, news) in rows { @notice(reader, key.1) == news }
+  prove every (key, saved) in rows { @notices.row(key) == saved }
+  prove every (key, saved) in rows { @notice(reader, key.1) == saved.news() }
   prove every key: (Text, Int) {
     if key.0 == reader and key.1 > sent and @notices.row(key) is not none {
       rows.map(row => row.0).has(key)
@@ -92,7 +93,7 @@ pub fn Inboxes.backlog(self, reader: Str, sent: Int) -> Backlog {
     counts_up(numbers, first, latest)
   }
 
-  notices = rows.map(((key, news)) => (key.1, news))
+  notices = rows.map(((key, saved)) => (key.1, saved.news()))
   Backlog { missed: latest - max(sent, seen) - notices.size, notices, latest }
 }
 
@@ -112,7 +113,7 @@ pub spec fn Inboxes.seen(self, reader: Str) -> Int { @marks.row(reader)?.seen el
 pub spec fn Inboxes.given(self, reader: Str) -> Int { @marks.row(reader)?.latest else 0 }
 
 pub spec fn Inboxes.notice(self, reader: Str, number: Int) -> News? {
-  @notices.row((reader, number))
+  @notices.row((reader, number))?.news()
 }
 
 // A notice has to be kept if it's unseen, and among the reader's latest 2,000.

@@ -78,11 +78,10 @@ pub fn notice_lines(backlog: Backlog) -> Text {
         lines.add("ALIKE {number} ")
         add_likeness(edit lines, likeness)
       }
-      :parted(designer, reason, books) => {
+      :apart(designer, reason, books) => {
         lines.add("APART {number} {designer} {reason.name}")
         end_line(edit lines, books)
       }
-      :apart(designer, reason) => lines.add("APART {number} {designer} {reason.name}\n")
       :renamed(designer, old_name, new_name) =>
         lines.add("RENAMED {number} {designer} {old_name} {new_name}\n")
     }

@@ -8,11 +8,9 @@ import ./cover_tree { contents, Tree }
 // Why a resemblance ended. It's the first that's true of withdrawn, looks, dates and series.
 pub type Parting = looks | dates | withdrawn | series
 
-// Both `parted` and `apart` are sent as APART. Only data from before there were books has `apart`.
 pub type News =
   | alike(Likeness)
-  | parted(designer: Text, reason: Parting, books: BookPair)
-  | apart(designer: Text, reason: Parting)
+  | apart(designer: Text, reason: Parting, books: BookPair)
   | renamed(designer: Text, old_name: Text, new_name: Text)
 
 pub data Notice { reader: Text, news: News }
@@ -26,11 +24,6 @@ pub fn notices(tree: Tree, before: Cover?, after: Cover?) -> List<Notice> {
   claim tells_each_ending(result, contents(tree), before, after)
   claim tells_only_changes(result, contents(tree), before, after)
   claim tells_nothing_twice(result, contents(tree), before, after)
-
-  // Nobody is warned about their own cover.
-  claim every notice in result {
-    not (notice.news is :alike(about) and about.designer == notice.reader)
-  }
 
   ended = if before is some(own) {
     endings(own, lookalikes_of_only(tree, own, after), after)
@@ -68,7 +61,7 @@ fn beginnings(own: Cover, others: [Cover]) -> List<Notice> {
 
 fn endings(own: Cover, others: [Cover], after: Cover?) -> List<Notice> {
   claim every notice in result {
-    notice.news is :parted(_, reason, _) and any other in others {
+    notice.news is :apart(_, reason, _) and any other in others {
       is_between(notice, own, other) and reason == right_reason(after, other)
     }
   }
@@ -84,12 +77,12 @@ fn endings(own: Cover, others: [Cover], after: Cover?) -> List<Notice> {
     reason = parting(after, other)
     told.push(Notice {
       reader: own.designer,
-      news: :parted(other.designer, reason, book_pair(own, other)),
+      news: :apart(other.designer, reason, book_pair(own, other)),
     })
 
     told.push(Notice {
       reader: other.designer,
-      news: :parted(own.designer, reason, book_pair(other, own)),
+      news: :apart(own.designer, reason, book_pair(other, own)),
     })
   }
 
@@ -185,7 +178,7 @@ spec fn tells_each_ending(told: [Notice], covers: [Cover], before: Cover?, after
 }
 
 // Each notice is about a resemblance that did start or end, so one that stands isn't announced.
-// Nobody is given a reason that's untrue.
+// Nobody is given a reason that's untrue, or warned about their own cover.
 spec fn tells_only_changes(told: [Notice], covers: [Cover], before: Cover?, after: Cover?) -> Bool {
   every notice in told {
     any other in covers {
@@ -193,11 +186,11 @@ spec fn tells_only_changes(told: [Notice], covers: [Cover], before: Cover?, afte
         :alike(_) => after is some(own)
           and is_only_like(after, before, other)
           and is_between(notice, own, other)
-        :parted(_, reason, _) => before is some(own)
+        :apart(_, reason, _) => before is some(own)
           and is_only_like(before, after, other)
           and is_between(notice, own, other)
           and is_true_reason(reason, after, other)
-        :apart(..) | :renamed(..) => false
+        :renamed(..) => false
       }
     }
   }
@@ -248,9 +241,9 @@ spec fn is_between(notice: Notice, a: Cover, b: Cover) -> Bool {
 spec fn is_about(notice: Notice, own: Cover, other: Cover) -> Bool {
   notice.reader == own.designer and match notice.news {
     :alike(about) => about.designer == other.designer and cover.names_books(about.books, own, other)
-    :parted(designer, _, books) =>
+    :apart(designer, _, books) =>
       designer == other.designer and cover.names_books(books, own, other)
-    :apart(..) | :renamed(..) => false
+    :renamed(..) => false
   }
 }
 
@@ -264,7 +257,7 @@ spec fn tells_alike(told: [Notice], reader: Cover, other: Cover) -> Bool {
 
 spec fn tells_apart(told: [Notice], reader: Cover, other: Cover, reason: Parting) -> Bool {
   any notice in told {
-    is_about(notice, reader, other) and notice.news is :parted(_, given, _) and given == reason
+    is_about(notice, reader, other) and notice.news is :apart(_, given, _) and given == reason
   }
 }
 

@@ -24,8 +24,7 @@ fn heard(before: Cover?, after: Cover?) -> List<Text> {
   if before is some(own) { tree = tree.adding(own) }
   notices(tree, before, after).map(notice => match notice.news {
     :alike(other) => "{notice.reader}: like {other.designer} {other.due} {other.qualities}"
-    :parted(other, reason, _) => "{notice.reader}: unlike {other} {reason.name}"
-    :apart(_, _) => panic("it's only in old data")
+    :apart(other, reason, _) => "{notice.reader}: unlike {other} {reason.name}"
     :renamed(..) => panic("no name has changed")
   })
 }

@@ -38,8 +38,7 @@ fn read_inbox(edit state: State, reader: Str, edit believed: Set<(BookKey, BookK
   for (_, news) in backlog.notices {
     match news {
       :alike(likeness) => expect believed.add(pair_of(reader, likeness.designer, likeness.books))
-      :parted(other, _, books) => expect believed.swap_remove(pair_of(reader, other, books))
-      :apart(_, _) => panic("it's only in old data")
+      :apart(other, _, books) => expect believed.swap_remove(pair_of(reader, other, books))
       :renamed(other, old_name, new_name) => {
         known =
           believed.keys().filter(((own, book)) => own.0 == reader and book == (other, old_name))

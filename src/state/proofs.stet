@@ -68,8 +68,8 @@ spec fn is_fair_news(news: News, reader: Str, revised: BookKey, books: Books) ->
       and books.row((reader, about.books.own)) is some(own)
       and books.row((about.designer, about.books.other)) is some(other)
       and (own.series is :standalone or own.series != other.series)
-    :parted(designer, _, pair) => revised == (reader, pair.own) or revised == (designer, pair.other)
-    :apart(..) | :renamed(..) => false
+    :apart(designer, _, pair) => revised == (reader, pair.own) or revised == (designer, pair.other)
+    :renamed(..) => false
   }
 }
 
