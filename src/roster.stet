@@ -16,13 +16,15 @@ pub shared port Roster = Connections { join, leave, is_seated, wake_by, take_dis
 
 pub type Connections {
   last_number: Int = 0,
-  seats: Map<Text, List<Int>> = Map(),   // by designer, earliest first
-  keys: Map<Int, tasks.Notify> = Map(),  // what each connection last waited on
-  sockets: Map<Int, net.ConnId> = Map(),
+  seats: Map<Text, List<Int>> = Map(),    // by designer, earliest first
+  contacts: Map<Int, Contact> = Map(),    // by number, until the connection ends
   displaced: Deque<Displaced> = Deque(),  // earliest first
 }
   // Nobody holds more than eight seats.
   claim every _, numbers in @seats { numbers.size <= 8 }
+
+// How to reach a connection from outside its task. `key` is what it last waited on.
+data Contact { socket: net.ConnId, key: tasks.Notify? = none }
 
 pub data Displaced { socket: net.ConnId, since: MonotonicTime }
 
@@ -43,14 +45,14 @@ fn Connections.join(edit self, designer: Str, socket: net.ConnId, now: Monotonic
   }
 
   @last_number += 1
-  @sockets[@last_number] = socket
+  @contacts[@last_number] = Contact { socket }
   edit numbers = @seats.get_or_insert(designer, [])
   numbers.push(@last_number)
   if numbers.size > max_seats {
     earliest = numbers.remove(0)
-    if @keys.get(earliest) is some(key) { key.wake_all() }
-    if @sockets.get(earliest) is some(its_socket) {
-      @displaced.push_back(Displaced { socket: its_socket, since: now })
+    if @contacts.get(earliest) is some(contact) {
+      if contact.key is some(key) { key.wake_all() }
+      @displaced.push_back(Displaced { socket: contact.socket, since: now })
       displacement.wake_all()
     }
   }
@@ -65,8 +67,7 @@ fn Connections.leave(edit self, designer: Str, number: Int) {
     other == designer or @seats_of(other) == (old self).seats_of(other)
   }
 
-  @keys.swap_remove(number)
-  @sockets.swap_remove(number)
+  @contacts.swap_remove(number)
   if edit @seats.get(designer) is some(numbers) { numbers.retain(each => each != number) }
 }
 
@@ -80,7 +81,7 @@ fn Connections.is_seated(self, designer: Str, number: Int) -> Bool {
 fn Connections.wake_by(edit self, number: Int, key: tasks.Notify) {
   claim @last_number == old @last_number and identical(@seats, old @seats)
 
-  @keys[number] = key
+  if edit @contacts.get(number) is some(contact) { contact.key = key }
 }
 
 fn Connections.take_displaced(edit self) -> Displaced? {
@@ -96,6 +97,9 @@ pub fn cut_off_displaced() {
   while displacement.wait_for_item(() => Roster.take_displaced()) is :ok(displaced) {
     time_left = displaced.since + time_to_finish - Clock.monotonic()
     if time_left > 0s and tasks.sleep(time_left) is not :woke { return }
+
+    // The connection has usually ended by now, and these then do nothing. They can't hit a newer
+    // one, since a ConnId isn't a file number: it stops working once its own connection is dropped.
     Net.cancel_holder(displaced.socket)
     Net.close(displaced.socket)
   }
