@@ -22,6 +22,12 @@ pub const options: listener.Options = listener.Options {
   memory_per_connection: 128 << 10,
 }
 
+// What a request is answered with.
+data Reply { lines: Text, closes: Bool = false }
+
+// A connection was cut off while its change was still waiting its turn, so that wasn't made.
+data CutOff {}
+
 pub fn handle_connection(edit connection: listener.Connection, tokens: config.Tokens) {
   // A connection only reads the inbox of the designer who signed in, and only asks as them.
   claim before Inboxes.backlog(_, reader, _) {
@@ -65,54 +71,65 @@ pub fn handle_connection(edit connection: listener.Connection, tokens: config.To
   }
 
   caller = sign_in(edit connection, tokens) else return
-  designer = caller.user
 
   // This comes before the reply, so a client that waits for it knows its connections' order.
-  seat = Roster.join(designer, connection.socket, Clock.monotonic())
-  connection.send("OK {designer}\n")
+  seat = Roster.join(caller.user, connection.socket, Clock.monotonic())
+  connection.send("OK {caller.user}\n")
   connection.idle_timeout = forever  // A designer may only listen. TCP keepalive drops a dead one.
+
+  // Output is flushed here, while the connection still has its seat. The listener would flush too,
+  // but only afterward. A connection could then wait on its output for 60 seconds, without counting
+  // toward the eight or ever being displaced.
+  converse(edit connection, caller, seat) catch reason {
+    // A read flushes before it waits, but it can fail in these ways without waiting.
+    if reason is :too_long | :closed { connection.flush() }
+    fail reason
+  }
+
+  connection.flush()
+}
+
+// Sends notices and answers requests, until it has sent a reply that closes the connection.
+fn converse(edit connection: listener.Connection, caller: VerifiedUser, seat: Seat) {
   var sent = 0
   loop {
-    backlog = database.state().inboxes.backlog(designer, sent)
+    backlog = database.state().inboxes.backlog(caller.user, sent)
     connection.send(protocol.notice_lines(backlog))
     sent = backlog.latest
 
-    arrived = read_request(edit connection, seat, sent) catch reason {
-      // These can come without a wait, so replies may still be held back. See `send_last`.
-      if reason is :too_long | :closed { connection.flush() }
-      fail reason
-    }
-
-    if not Roster.is_seated(designer, seat.number) {
-      return send_last(edit connection, "ERR too_many_connections\n")
+    arrived = read_request(edit connection, seat, sent)
+    if not Roster.is_seated(caller.user, seat.number) {
+      return connection.send("ERR too_many_connections\n")
     }
 
     line = arrived else continue
-    reply = respond(caller, seat.number, protocol.parse(line)) catch e {
-      match e {
-        // The client may be speaking another protocol, so its later lines mustn't run as commands.
-        BadRequest(:unknown_command) => return send_last(edit connection, "ERR unknown_command\n")
-        BadRequest(reason) => "ERR {reason.name}\n"
-        Refusal(:superseded) => return send_last(edit connection, "ERR superseded\n")
-        Refusal(reason) => "ERR {reason.name}\n"
-        NoSuchNotice(_) => "ERR no_such_notice\n"
-        error.Error(failure) => {
-          Log.line("can't save a change: {failure}")
-          return send_last(edit connection, "ERR down\n")
-        }
-      }
-    }
-
-    connection.send(reply)
+    reply = reply_to(caller, seat.number, line)
+    connection.send(reply.lines)
+    if reply.closes { return }
   }
 }
 
-// The listener would flush too, but only once the seat was given up. A connection could then wait
-// on its output for 60 seconds, without counting toward the eight or ever being displaced.
-fn send_last(edit connection: listener.Connection, line: Str) {
-  connection.send(line)
-  connection.flush()
+// Carries out the request on this line. If it's refused, this chooses the words.
+fn reply_to(caller: VerifiedUser, connection_number: Int, line: [u8]) -> Reply {
+  (Reply { lines: respond(caller, connection_number, protocol.parse(line)) }) catch e {
+    match e {
+      // The client may be speaking another protocol, so its later lines mustn't run as commands.
+      BadRequest(reason) => refusal(reason.name, closes: reason is :unknown_command)
+      Refusal(reason) => refusal(reason.name, closes: reason is :superseded)
+      NoSuchNotice(_) => refusal("no_such_notice", closes: false)
+      CutOff(_) => {
+        Log.line("can't save a change: its connection was cut off")
+        refusal("down", closes: true)
+      }
+      error.Error(failure) => {
+        Log.line("can't save a change: {failure}")
+        refusal("down", closes: true)
+      }
+    }
+  }
 }
+
+fn refusal(word: Str, closes: Bool) -> Reply { Reply { lines: "ERR {word}\n", closes } }
 
 // Returns the designer if the first line has their token, and otherwise refuses it.
 fn sign_in(edit connection: listener.Connection, tokens: config.Tokens) -> VerifiedUser? {
@@ -230,7 +247,7 @@ inline fn save<E: Copy + Owned>(caller: VerifiedUser, change: saved_state.Edit<S
     () => roster.max_seats,
     forever,
     () => database.change(rules.verified_user(caller), change),
-  ) else fail error.new(503, "its connection was cut off")
+  ) else fail CutOff {}
 }
 
 // The listener calls this whenever a connection ends, unless handle_connection returned normally.
